@@ -1,0 +1,116 @@
+// What a step can do to one pixel. Every step rounds its own answer to the nearest level, with
+// halves going up, and clips it to 0 to 255.
+
+pub data Pixel { red: u8, green: u8, blue: u8 }
+
+pub type Channel = red | green | blue
+
+// A multiplier is exact, so that it rounds the same way on every machine.
+pub type Factor = Decimal(4) where -1000 <= it <= 1000
+pub type Gamma = Factor where it > 0
+pub type Shift = Int where -255 <= it <= 255
+
+// One corner of a curve, which takes the level `input` to `output`.
+pub data Knot { input: u8, output: u8 }
+pub type Knots = List<Knot> where it.size >= 2
+
+pub data Levels { black: u8, white: u8 } where black < white
+
+// A change to a channel's level that doesn't look at the other channels.
+pub type Tone =
+  | brightness(Shift)
+  | gain(Factor)
+  | contrast(Factor)
+  | gamma(Gamma)
+  | levels(Levels)
+  | curve(Knots)
+  | invert
+
+pub type Table = [u8; 256]
+pub data Tables { red: Table, green: Table, blue: Table }
+
+// How much of each old channel goes into one new channel.
+pub data Weights { red: Factor, green: Factor, blue: Factor }
+pub data Mix { red: Weights, green: Weights, blue: Weights }
+
+pub type Change = tone(Tone, only: Channel?) | lookup(Tables) | mix(Mix)
+
+// The number of a Factor's units that make 1.
+const unit = 10_000
+
+// The level that's nearest to the fraction.
+fn rounded(numerator: Int, denominator: Int) -> u8 {
+  require -(1 << 40) <= numerator <= 1 << 40, 1 <= denominator <= unit
+
+  u8((2 * numerator + denominator).floor_div(2 * denominator).clamp(0, 255))
+}
+
+// A curve is straight between its knots, and flat beyond the first and the last.
+fn along_curve(knots: Knots, level: u8) -> u8 {
+  var below = knots[0]
+  if level <= below.input { return below.output }
+
+  for above in knots {
+    invariant below.input < level
+
+    if level <= above.input {
+      to_above = Int(above.input) - level
+      from_below = Int(level) - below.input
+      return rounded(below.output * to_above + above.output * from_below, to_above + from_below)
+    }
+
+    below = above
+  }
+
+  below.output
+}
+
+pub fn Tone.apply(self, level: u8) -> u8 {
+  match self {
+    :brightness(shift) => rounded(shift + level, 1)
+    :gain(factor) => rounded(factor.units * level, unit)
+    :contrast(factor) => rounded(factor.units * (Int(level) - 128) + 128 * unit, unit)
+    :gamma(gamma) => {
+      exact = 255.0 * (F64(level) / 255.0).pow(F64(unit) / F64(gamma.units))
+      u8(exact.round().to_int_clamped(0, 255))
+    }
+    :levels(levels) => rounded((Int(level) - levels.black) * 255, Int(levels.white) - levels.black)
+    :curve(knots) => along_curve(knots, level)
+    :invert => 255 - level
+  }
+}
+
+fn Weights.apply(self, pixel: Pixel) -> u8 {
+  rounded(@red.units * pixel.red + @green.units * pixel.green + @blue.units * pixel.blue, unit)
+}
+
+pub fn Change.apply(self, pixel: Pixel) -> Pixel {
+  claim never panics
+  claim terminates
+
+  Pixel { red, green, blue } = pixel
+  match self {
+    :tone(tone, none) => Pixel {
+      red: tone.apply(red),
+      green: tone.apply(green),
+      blue: tone.apply(blue),
+    }
+    :tone(tone, some(:red)) => Pixel { ..pixel, red: tone.apply(red) }
+    :tone(tone, some(:green)) => Pixel { ..pixel, green: tone.apply(green) }
+    :tone(tone, some(:blue)) => Pixel { ..pixel, blue: tone.apply(blue) }
+    :lookup(tables) => Pixel {
+      red: tables.red[red],
+      green: tables.green[green],
+      blue: tables.blue[blue],
+    }
+    :mix(mix) => Pixel {
+      red: mix.red.apply(pixel),
+      green: mix.green.apply(pixel),
+      blue: mix.blue.apply(pixel),
+    }
+  }
+}
+
+pub fn Change.is_tone(self) -> Bool { self is not :mix(_) }
+
+pub fn gray(level: u8) -> Pixel { Pixel { red: level, green: level, blue: level } }
