@@ -130,6 +130,14 @@ pub fn View.rect_before(self, rect: Rect) -> Rect? {
   Rect { ..aligned, left: try Offset.of(left), top: try Offset.of(top) }
 }
 
+// The opposite of `rect_before`: where a rectangle of the picture lies in the view.
+pub fn View.rect_after(self, rect: Rect) -> Rect? {
+  left = if @orientation.reverses_x { @crop.right() - rect.right() } else { rect.left - @crop.left }
+  top = if @orientation.reverses_y { @crop.bottom() - rect.bottom() } else { rect.top - @crop.top }
+  aligned = Rect { ..rect, left: try Offset.of(left), top: try Offset.of(top) }
+  if @orientation.swaps { aligned.swapped() } else { aligned }
+}
+
 // One view that does this one's work and then `next`'s.
 pub fn View.then(self, next: View, picture: Dimensions) -> View {
   require @crop.fits(picture), next.crop.fits(@size())

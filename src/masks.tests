@@ -1,0 +1,47 @@
+import ./geometry { Orientation, max_side }
+
+// Draws a mask, with a slash between rows.
+fn drawn(mask: Mask, width: Side, height: Side) -> Text {
+  rows = List.filled_by(height, y => {
+    var row = ""
+    for x in 0..width {
+      row.push(if mask.covers(x, y) { '#' } else { '.' })
+    }
+
+    row
+  })
+
+  rows.join("/")
+}
+
+fn shape(outline: Outline, left: Offset, top: Offset, width: Side, height: Side) -> Shape {
+  Shape { outline, frame: Rect { left, top, width, height } }
+}
+
+test "a mask is the inside or the outside of its shape" {
+  expect drawn(:inside(shape(:rect, 1, -1, 2, 3)), 4, 3) == ".##./.##./...."
+  expect drawn(:outside(shape(:rect, 1, -1, 2, 3)), 4, 3) == "#..#/#..#/####"
+  expect drawn(:inside(shape(:ellipse, 0, 0, 7, 4)), 7, 4) == ".#####./#######/#######/.#####."
+  expect drawn(:inside(shape(:ellipse, 1, 1, 1, 1)), 3, 2) == ".../.#."
+}
+
+test "the largest ellipse is exact" {
+  mask = Mask.inside(shape(:ellipse, 0, 0, max_side, max_side))
+  expect not mask.covers(146_446_608, 146_446_608) and mask.covers(146_446_609, 146_446_609)
+}
+
+test "a mask follows a crop and a turn, and comes back" {
+  mask = Mask.inside(shape(:rect, 1, 0, 2, 1))
+  view = View { crop: Rect { left: 1, top: 0, width: 3, height: 2 }, orientation: :turn_right }
+  expect drawn(mask.after(view), 2, 3) == ".#/.#/.."
+
+  other = View { ..view, orientation: each(Orientation.all) }
+  expect mask.after(other).before(other, Dimensions { width: 4, height: 2 }) == mask
+}
+
+test "a shape that's carried out of range has left the picture" {
+  far = shape(:rect, -max_side, 0, 5, 5)
+  view = View { crop: Rect { left: 1, top: 0, width: 3, height: 2 }, orientation: :upright }
+  expect Mask.inside(far).after(view) == :nowhere
+  expect Mask.outside(far).after(view) == :everywhere
+}
