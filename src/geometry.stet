@@ -62,6 +62,15 @@ pub fn Rect.fits(self, size: Dimensions) -> Bool {
   @left >= 0 and @top >= 0 and @right() <= size.width and @bottom() <= size.height
 }
 
+// The part of the rectangle that's on a picture of this size, if any is.
+pub fn Rect.clipped(self, size: Dimensions) -> Rect? {
+  left = max(@left, 0)
+  top = max(@top, 0)
+  width = try Side.of(min(@right(), size.width) - left)
+  height = try Side.of(min(@bottom(), size.height) - top)
+  Rect { left, top, width, height }
+}
+
 fn orientation_of(swaps: Bool, reverses_x: Bool, reverses_y: Bool) -> Orientation {
   match (swaps, reverses_x, reverses_y) {
     (false, false, false) => :upright

@@ -60,6 +60,15 @@ pub fn Mask.covers(self, x: Offset, y: Offset) -> Bool {
   }
 }
 
+// A rectangle of the picture that has all of the mask's pixels in it.
+pub fn Mask.bounds(self, picture: Dimensions) -> Rect? {
+  match self {
+    :everywhere | :outside(_) => picture.rect()
+    :nowhere => none
+    :inside(shape) => shape.frame.clipped(picture)
+  }
+}
+
 // A turn or a flip of either outline is the same outline in another frame, so only the frame has to
 // move. If `move` returns none, the shape has left the picture.
 inline fn Mask.moved(self, move: fn(Rect) -> Rect?) -> Mask {

@@ -1,0 +1,103 @@
+// Applies a recipe to a grid of pixels, a step at a time, and counts the work.
+import ./color { Change, Pixel }
+import ./geometry { Dimensions, View, is_within, shown_at }
+import ./masks { is_covered }
+import ./recipes { Correction, Recipe, Step, changes_at, color_after, origin, size_after }
+
+pub type Grid { pub readonly size: Dimensions, pub readonly rows: List<List<Pixel>> }
+  claim @rows.size == @size.height
+  claim every row in @rows { row.size == @size.width }
+
+// Each of these counts a pixel once for each step that handles it.
+pub data Work { moved: Int = 0, toned: Int = 0, mixed: Int = 0, mask_tests: Int = 0 }
+
+pub data Outcome { grid: Grid, work: Work }
+
+pub fn Work.total(self) -> Int { @moved + @toned + @mixed + @mask_tests }
+
+// Asks for the pixels a row at a time, from the top left.
+pub inline fn Grid.filled_by<E>(size: Dimensions, pixel_at: fn(Int, Int) -> Pixel fails E) -> Grid {
+  rows = List.filled_by(size.height, y => List.filled_by(size.width, x => pixel_at(x, y)))
+  Grid { size, rows }
+}
+
+fn Grid.remapped(self, view: View) -> Grid {
+  require view.crop.fits(@size)
+  claim result.size == view.size()
+  claim every y in 0..result.size.height, x in 0..result.size.width {
+    result.rows[y][x] == @rows[shown_at(view, x, y).1][shown_at(view, x, y).0]
+  }
+
+  Grid.filled_by(view.size(), (x, y) => {
+    (column, row) = view.source(x, y)
+    @rows[row][column]
+  })
+}
+
+spec fn corrected(correction: Correction, pixel: Pixel, x: Int, y: Int) -> Pixel {
+  if is_covered(correction.mask, x, y) { correction.change.apply(pixel) } else { pixel }
+}
+
+// Corrects the columns from `left` up to `right` of row y, and returns how many the mask covered.
+fn correct_row(edit row: [Pixel], y: Int, left: Int, right: Int, correction: Correction) -> Int {
+  claim every x in 0..row.size {
+    row[x]
+      == if left <= x < right { corrected(correction, (old row)[x], x, y) } else { (old row)[x] }
+  }
+
+  var covered = 0
+  for x in left..right {
+    if correction.mask.covers(x, y) {
+      row[x] = correction.change.apply(row[x])
+      covered += 1
+    }
+  }
+
+  covered
+}
+
+fn Grid.correct(edit self, correction: Correction, edit work: Work) {
+  claim @size == old @size
+  claim every y in 0..@size.height, x in 0..@size.width {
+    @rows[y][x] == corrected(correction, (old @rows)[y][x], x, y)
+  }
+
+  bounds = correction.mask.bounds(@size) else return
+  var covered = 0
+  for y in bounds.top..bounds.bottom() {
+    covered += correct_row(edit @rows[y], y, bounds.left, bounds.right(), correction)
+  }
+
+  if correction.change.is_tone() { work.toned += covered } else { work.mixed += covered }
+  if correction.mask is not :everywhere { work.mask_tests += bounds.width * bounds.height }
+}
+
+// Says that `grid` is what the steps make of `scan`.
+pub spec fn is_result(grid: Grid, steps: [Step], scan: Grid) -> Bool {
+  grid.size == size_after(scan.size, steps)
+    and every y in 0..grid.size.height, x in 0..grid.size.width {
+      (column, row) = origin(steps, x, y)
+      is_within(scan.size, column, row)
+        and grid.rows[y][x] == color_after(changes_at(steps, x, y), scan.rows[row][column])
+    }
+}
+
+pub fn apply(recipe: Recipe, take scan: Grid) -> Outcome {
+  require scan.size == recipe.scan_size
+  claim is_result(result.grid, recipe.steps, old scan)
+
+  var grid = scan, work = Work {}
+  for at, step in recipe.steps {
+    invariant is_result(grid, recipe.steps[..at], old scan)
+
+    match step.action {
+      :remap(view) => {
+        grid = grid.remapped(view)
+        work.moved += grid.size.area()
+      }
+      :correct(correction) => grid.correct(correction, edit work)
+    }
+  }
+
+  Outcome { grid, work }
+}

@@ -1,0 +1,41 @@
+import ./color { Mix, Weights, gray }
+import ./geometry { Rect }
+import ./masks { Shape }
+import ./recipes { Action }
+
+// The levels are 0, 1, 2 and 3 in the top row, and 10 more in each row below.
+fn ramp() -> Grid {
+  Grid.filled_by(Dimensions { width: 4, height: 3 }, (x, y) => gray(u8(10 * y + x)))
+}
+
+fn outcome_of(actions: [Action]) -> Outcome {
+  var recipe = Recipe(ramp().size)
+  for action in actions { recipe.add(Step { action, lines: [] }) }
+  apply(recipe, ramp())
+}
+
+fn reds(grid: Grid) -> List<List<u8>> { grid.rows.map(row => row.map(pixel => pixel.red)) }
+
+const corner = Shape { outline: :rect, frame: Rect { left: -1, top: -1, width: 3, height: 2 } }
+
+test "an empty recipe does nothing" {
+  expect outcome_of([]) == Outcome { grid: ramp(), work: Work {} }
+}
+
+test "a mask is placed on the picture as it is at that step" {
+  outcome = outcome_of([
+    :correct(Correction { change: :tone(:brightness(100), none), mask: :inside(corner) }),
+    :remap(View { crop: Rect { left: 1, top: 0, width: 3, height: 2 }, orientation: :turn_right }),
+    :correct(Correction { change: :tone(:gain(2), none), mask: :outside(corner) }),
+  ])
+  expect reds(outcome.grid) == [[11, 101], [24, 4], [26, 6]]
+  expect outcome.work == Work { moved: 6, toned: 2 + 4, mask_tests: 2 + 6 }
+}
+
+test "mixing is counted apart from tone changes" {
+  sum = Weights { red: 1, green: 1, blue: 1 }
+  mix = Change.mix(Mix { red: sum, green: sum, blue: sum })
+  outcome = outcome_of([:correct(Correction { change: mix, mask: :everywhere })])
+  expect reds(outcome.grid)[2] == [60, 63, 66, 69]
+  expect outcome.work == Work { mixed: 12 }
+}

@@ -1,0 +1,81 @@
+// A recipe for scans of one size, and what it means. The spec functions here are the model that
+// both the optimizer and the code that applies a recipe are proved against.
+import ./color { Change, Pixel }
+import ./geometry { Dimensions, View, shown_at }
+import ./masks { Mask, is_covered }
+
+pub data Correction { change: Change, mask: Mask }
+
+pub type Action = remap(View) | correct(Correction)
+
+// `lines` says which lines of the restorer's recipe the step came from.
+pub data Step { action: Action, lines: List<Int> }
+
+pub type Recipe {
+  pub readonly scan_size: Dimensions,
+  pub readonly steps: List<Step>,
+  pub readonly final_size: Dimensions,
+}
+  claim crops_fit(@scan_size, @steps)
+  claim @final_size == size_after(@scan_size, @steps)
+
+pub spec fn size_after(scan_size: Dimensions, steps: [Step]) -> Dimensions {
+  last = steps.last() else return scan_size
+  match last.action {
+    :remap(view) => view.size()
+    :correct(_) => size_after(scan_size, steps[..steps.size - 1])
+  }
+}
+
+pub spec fn crops_fit(scan_size: Dimensions, steps: [Step]) -> Bool {
+  every at in 0..steps.size {
+    if steps[at].action is :remap(view) { view.crop.fits(size_after(scan_size, steps[..at])) }
+  }
+}
+
+// Which pixel of the scan ends up at (x, y).
+pub spec fn origin(steps: [Step], x: Int, y: Int) -> (Int, Int) {
+  last = steps.last() else return (x, y)
+  earlier = steps[..steps.size - 1]
+  match last.action {
+    :remap(view) => origin(earlier, shown_at(view, x, y).0, shown_at(view, x, y).1)
+    :correct(_) => origin(earlier, x, y)
+  }
+}
+
+// The changes that are made to the pixel that ends up at (x, y), in order.
+pub spec fn changes_at(steps: [Step], x: Int, y: Int) -> [Change] {
+  last = steps.last() else return []
+  earlier = steps[..steps.size - 1]
+  match last.action {
+    :remap(view) => changes_at(earlier, shown_at(view, x, y).0, shown_at(view, x, y).1)
+    :correct(correction) if is_covered(correction.mask, x, y) =>
+      changes_at(earlier, x, y) + [correction.change]
+    :correct(_) => changes_at(earlier, x, y)
+  }
+}
+
+// The color that's left after making each change in turn.
+pub spec fn color_after(changes: [Change], color: Pixel) -> Pixel {
+  last = changes.last() else return color
+  last.apply(color_after(changes[..changes.size - 1], color))
+}
+
+pub fn Recipe.new(scan_size: Dimensions) -> Recipe {
+  Recipe { scan_size, steps: [], final_size: scan_size }
+}
+
+pub fn Recipe.has_room_for(self, action: Action) -> Bool {
+  match action {
+    :remap(view) => view.crop.fits(@final_size)
+    :correct(_) => true
+  }
+}
+
+pub fn Recipe.add(edit self, take step: Step) {
+  require @has_room_for(step.action)
+  claim @steps == old @steps + [old step] and @scan_size == old @scan_size
+
+  if step.action is :remap(view) { @final_size = view.size() }
+  @steps.push(step)
+}
