@@ -114,3 +114,38 @@ pub fn Change.apply(self, pixel: Pixel) -> Pixel {
 pub fn Change.is_tone(self) -> Bool { self is not :mix(_) }
 
 pub fn gray(level: u8) -> Pixel { Pixel { red: level, green: level, blue: level } }
+
+// The tables that do one tone change and then another. Each entry is found by running both, so the
+// rounding and clipping between them are kept.
+pub fn composed(first: Change, second: Change) -> Change {
+  require first.is_tone(), second.is_tone()
+  claim result is :lookup(_)
+  claim every pixel: Pixel { result.apply(pixel) == second.apply(first.apply(pixel)) }
+
+  var tables = Tables { red: [0; 256], green: [0; 256], blue: [0; 256] }
+  for level in 0..256 {
+    invariant every done in 0..level {
+      changed = second.apply(first.apply(gray(u8(done))))
+      tables.red[done] == changed.red and tables.green[done] == changed.green and tables.blue[done] == changed.blue
+    }
+
+    pixel = second.apply(first.apply(gray(u8(level))))
+    tables.red[level] = pixel.red
+    tables.green[level] = pixel.green
+    tables.blue[level] = pixel.blue
+  }
+
+  :lookup(tables)
+}
+
+// Whether this is a tone change that leaves every level as it was.
+pub fn Change.is_neutral_tone(self) -> Bool {
+  claim if result { @is_tone() and every pixel: Pixel { @apply(pixel) == pixel } }
+
+  if not @is_tone() { return false }
+  for level in 0..256 {
+    if @apply(gray(u8(level))) != gray(u8(level)) { return false }
+  }
+
+  true
+}

@@ -1,8 +1,11 @@
 // Shortens a recipe without changing a pixel of what it makes.
-import ./geometry { View, is_within, shown_at }
+import ./grids { Grid }
+import ./geometry { Dimensions, View, is_within, shown_at }
 import ./masks { is_covered }
-import ./color { Change }
-import ./recipes { Correction, Recipe, Step, changes_at, origin, size_after }
+import ./color { Change, Pixel, composed }
+import ./recipes {
+  Correction, Recipe, Step, changes_at, color_after, mixes_fed, origin, size_after,
+}
 
 // Says that each pixel of the two results comes from the same place in the scan, and is touched by
 // the same corrections in the same order.
@@ -77,4 +80,82 @@ fn crop_first(recipe: Recipe) -> Recipe {
   moved
 }
 
-pub fn shorten(recipe: Recipe) -> Recipe { crop_first(recipe) }
+// Says that two runs of changes feed the same colors to the same mixes, and end on the same color.
+spec fn act_alike(a: [Change], b: [Change]) -> Bool {
+  every color: Pixel {
+    color_after(a, color) == color_after(b, color) and mixes_fed(a, color) == mixes_fed(b, color)
+  }
+}
+
+// Says that each pixel of the two results comes from the same place in the scan, and that the
+// changes made to it act alike.
+pub spec fn is_equivalent(a: [Step], b: [Step], size: Dimensions) -> Bool {
+  every x: Int, y: Int {
+    if is_within(size, x, y) {
+      origin(a, x, y) == origin(b, x, y) and act_alike(changes_at(a, x, y), changes_at(b, x, y))
+    }
+  }
+}
+
+fn can_fuse(first: Correction, second: Correction) -> Bool {
+  first.change.is_tone() and second.change.is_tone() and first.mask == second.mask
+}
+
+// Adds a correction to a recipe, as part of its last step if the two can be fused.
+fn add_fused(edit recipe: Recipe, correction: Correction, lines: [Int]) {
+  claim recipe.scan_size == old recipe.scan_size and recipe.final_size == old recipe.final_size
+  claim recipe.steps.size <= (old recipe.steps).size + 1
+  claim every x: Int, y: Int {
+    origin(recipe.steps, x, y) == origin(old recipe.steps, x, y)
+      and act_alike(
+        changes_at(recipe.steps, x, y),
+        changes_at(old recipe.steps, x, y)
+          + if is_covered(correction.mask, x, y) { [correction.change] } else { [] },
+      )
+  }
+
+  var change = correction.change, all_lines = List<Int>()
+  if recipe.steps.last()?.action is some(:correct(last)) and can_fuse(last, correction) {
+    change = composed(last.change, change)
+    all_lines = recipe.remove_correction()
+  }
+
+  if change.is_neutral_tone() { return }
+  all_lines.extend(lines)
+  recipe.add(Step { action: :correct(Correction { ..correction, change }), lines: all_lines })
+}
+
+// Makes one lookup of each run of tone changes that have the same mask.
+fn fuse_tones(recipe: Recipe) -> Recipe {
+  claim result.scan_size == recipe.scan_size and result.final_size == recipe.final_size
+  claim is_equivalent(result.steps, recipe.steps, recipe.final_size)
+  claim result.steps.size <= recipe.steps.size
+
+  var fused = Recipe(recipe.scan_size)
+  for at, step in recipe.steps {
+    invariant fused.scan_size == recipe.scan_size and fused.steps.size <= at
+    invariant fused.final_size == size_after(recipe.scan_size, recipe.steps[..at])
+    invariant is_equivalent(fused.steps, recipe.steps[..at], fused.final_size)
+
+    match step.action {
+      :remap(_) => fused.add(step)
+      :correct(correction) => add_fused(edit fused, correction, step.lines)
+    }
+  }
+
+  fused
+}
+
+pub fn shorten(recipe: Recipe) -> Recipe {
+  claim result.scan_size == recipe.scan_size and result.final_size == recipe.final_size
+  claim is_equivalent(result.steps, recipe.steps, recipe.final_size)
+  claim result.steps.size <= recipe.steps.size
+
+  fuse_tones(crop_first(recipe))
+}
+
+// The shorter recipe makes the same picture as the original, from any scan.
+pub proof fn no_pixel_changes(recipe: Recipe, scan: Grid) {
+  require scan.size == recipe.scan_size
+  claim grids.apply(shorten(recipe), scan).grid == grids.apply(recipe, scan).grid
+}

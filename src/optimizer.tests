@@ -1,5 +1,5 @@
-import ./geometry { Dimensions, Rect }
-import ./grids
+import ./color { gray }
+import ./geometry { Rect }
 import ./masks { Mask, Shape }
 import ./recipes { Action }
 import ./samples { Choice, Small, recipe_of, scan_of }
@@ -31,6 +31,43 @@ test "geometry that cancels out is left out" {
   expect shortened([:lay(:flip_horizontal), :lay(:flip_vertical), :lay(:turn_half)]) == []
 }
 
+fn lines_of(choices: [Choice]) -> List<List<Int>> { shortened(choices).map(step => step.lines) }
+
+const dim = Choice.tone(:gain(0.5), none, :everywhere)
+
+test "a lookup keeps the clipping and the rounding between its steps" {
+  [step] = shortened([
+    :tone(:brightness(100), none, :everywhere),
+    dim,
+    :lay(:upright),
+    :tone(:gain(2), :red, :everywhere),
+  ]) else panic("expected one step")
+  :correct(lookup) = step.action else panic("expected a correction")
+  expect lookup.change.apply(gray(1)) == Pixel { red: 102, green: 51, blue: 51 }
+  expect lookup.change.apply(gray(200)) == Pixel { red: 255, green: 128, blue: 128 }
+}
+
+test "a mix separates tone changes, and so does another mask" {
+  expect lines_of([dim, dim, :mix(1, :everywhere), dim, dim]) == [[1, 2], [3], [4, 5]]
+  expect lines_of([:mix(1, :everywhere), :mix(2, :everywhere)]) == [[1], [2]]
+  spot = Choice.tone(:gain(2), none, :shaped(true, :ellipse, 1, 1, 4, 3))
+  expect lines_of([dim, spot, spot, dim]) == [[1], [2, 3], [4]]
+}
+
+test "masks that were drawn on either side of a flip fuse if they cover the same place" {
+  left = Choice.tone(:gain(2), none, :shaped(true, :ellipse, 0, 1, 3, 4))
+  right = Choice.tone(:gain(2), none, :shaped(true, :ellipse, 5, 1, 3, 4))
+  expect lines_of([left, :lay(:flip_horizontal), right]) == [[2], [1, 3]]
+  expect lines_of([left, :lay(:flip_horizontal), left]) == [[2], [1], [3]]
+}
+
+test "tone changes that cancel out are left out, but not if they clip" {
+  spot = Choice.tone(:invert, none, :shaped(true, :rect, 1, 1, 4, 3))
+  expect lines_of([dim, spot, spot, dim]) == [[1, 4]]
+  expect lines_of([:gentle_tone(2, none, :everywhere), :gentle_tone(3, none, :everywhere)])
+    == [[1, 2]]
+}
+
 test "the shorter recipe makes the same pixels, with no more work" (
   width: Small,
   height: Small,
@@ -44,4 +81,9 @@ test "the shorter recipe makes the same pixels, with no more work" (
   expect short.grid == long.grid
   expect short.work.moved <= long.work.moved and short.work.toned <= long.work.toned
   expect short.work.mixed <= long.work.mixed and short.work.mask_tests <= long.work.mask_tests
+}
+
+test "there's nothing left to shorten" (choices: List<Choice>) {
+  short = shorten(recipe_of(size, choices))
+  expect shorten(short).steps == short.steps
 }

@@ -1,6 +1,6 @@
 // A recipe for scans of one size, and what it means. The spec functions here are the model that
 // both the optimizer and the code that applies a recipe are proved against.
-import ./color { Change, Pixel }
+import ./color { Change, Mix, Pixel }
 import ./geometry { Dimensions, View, shown_at }
 import ./masks { Mask, is_covered }
 
@@ -61,6 +61,13 @@ pub spec fn color_after(changes: [Change], color: Pixel) -> Pixel {
   last.apply(color_after(changes[..changes.size - 1], color))
 }
 
+// Each mix among the changes, in order, with the color that it's fed.
+pub spec fn mixes_fed(changes: [Change], color: Pixel) -> [(Mix, Pixel)] {
+  last = changes.last() else return []
+  earlier = changes[..changes.size - 1]
+  mixes_fed(earlier, color) + if last is :mix(mix) { [(mix, color_after(earlier, color))] } else { [] }
+}
+
 pub fn Recipe.new(scan_size: Dimensions) -> Recipe {
   Recipe { scan_size, steps: [], final_size: scan_size }
 }
@@ -78,4 +85,14 @@ pub fn Recipe.add(edit self, take step: Step) {
 
   if step.action is :remap(view) { @final_size = view.size() }
   @steps.push(step)
+}
+
+// Removes the last step, which has to be a correction, and returns the lines that it came from.
+pub fn Recipe.remove_correction(edit self) -> List<Int> {
+  require @steps.last() is some(last) and last.action is :correct(_)
+  claim @steps == (old @steps)[..(old @steps).size - 1]
+  claim @scan_size == old @scan_size and @final_size == old @final_size
+
+  step = @steps.pop() else panic("there's a last step")
+  step.lines
 }
