@@ -126,7 +126,9 @@ pub fn composed(first: Change, second: Change) -> Change {
   for level in 0..256 {
     invariant every done in 0..level {
       changed = second.apply(first.apply(gray(u8(done))))
-      tables.red[done] == changed.red and tables.green[done] == changed.green and tables.blue[done] == changed.blue
+      tables.red[done] == changed.red
+        and tables.green[done] == changed.green
+        and tables.blue[done] == changed.blue
     }
 
     pixel = second.apply(first.apply(gray(u8(level))))
@@ -140,7 +142,9 @@ pub fn composed(first: Change, second: Change) -> Change {
 
 // Whether this is a tone change that leaves every level as it was.
 pub fn Change.is_neutral_tone(self) -> Bool {
-  claim if result { @is_tone() and every pixel: Pixel { @apply(pixel) == pixel } }
+  claim if result {
+    @is_tone() and every pixel: Pixel { @apply(pixel) == pixel }
+  }
 
   if not @is_tone() { return false }
   for level in 0..256 {

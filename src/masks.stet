@@ -101,3 +101,90 @@ pub fn Mask.after(self, view: View) -> Mask {
 
   @moved(frame => view.rect_after(frame))
 }
+
+proof fn squares_grow(small: Int, large: Int, scale: Int) {
+  require 0 <= small <= large, scale > 0
+  claim (small * scale) * (small * scale) <= (large * scale) * (large * scale)
+
+  prove 0 <= small * scale <= large * scale
+}
+
+// A shape that holds a pixel also holds any that's no farther from its middle on either axis.
+proof fn holds_nearer(shape: Shape, x: Int, y: Int, near_x: Int, near_y: Int) {
+  frame = shape.frame
+
+  require distance(near_x, frame.left, frame.width) <= distance(x, frame.left, frame.width)
+  require distance(near_y, frame.top, frame.height) <= distance(y, frame.top, frame.height)
+
+  claim if holds(shape, x, y) { holds(shape, near_x, near_y) }
+
+  squares_grow(
+    distance(near_x, frame.left, frame.width),
+    distance(x, frame.left, frame.width),
+    frame.height,
+  )
+  squares_grow(
+    distance(near_y, frame.top, frame.height),
+    distance(y, frame.top, frame.height),
+    frame.width,
+  )
+}
+
+// Of the positions in 0..size, the nearest to the middle of a span, and the farthest from it.
+fn nearest_and_farthest(start: Offset, length: Side, size: Side) -> (Offset, Offset) {
+  claim every at in 0..size {
+    distance(result.0, start, length)
+      <= distance(at, start, length)
+      <= distance(result.1, start, length)
+  }
+
+  ((start + length / 2).clamp(0, size - 1), if 2 * start + length < size { size - 1 } else { 0 })
+}
+
+fn Shape.trimmed(self, picture: Dimensions) -> Mask {
+  claim every x: Int, y: Int {
+    if is_within(picture, x, y) { is_covered(result, x, y) == holds(self, x, y) }
+  }
+
+  (near_x, far_x) = nearest_and_farthest(@frame.left, @frame.width, picture.width)
+  (near_y, far_y) = nearest_and_farthest(@frame.top, @frame.height, picture.height)
+  prove every x: Int, y: Int {
+    if is_within(picture, x, y) {
+      (if holds(self, x, y) { holds(self, near_x, near_y) })
+        and (if holds(self, far_x, far_y) { holds(self, x, y) })
+    }
+  } by {
+    holds_nearer(self, x, y, near_x, near_y)
+    holds_nearer(self, far_x, far_y, x, y)
+  }
+
+  if not @has(near_x, near_y) { return :nowhere }
+  if @has(far_x, far_y) { return :everywhere }
+  if @outline is :ellipse { return :inside(self) }
+
+  frame = @frame.clipped(picture) else panic("the rectangle has a pixel of the picture")
+  :inside(Shape { outline: :rect, frame })
+}
+
+fn Mask.inverted(self) -> Mask {
+  match self {
+    :everywhere => :nowhere
+    :nowhere => :everywhere
+    :inside(shape) => :outside(shape)
+    :outside(shape) => :inside(shape)
+  }
+}
+
+// The same pixels of a picture, said more simply: a mask that covers all or none of them loses its
+// shape, and a rectangle stops at the edges. Masks that differed only off the picture become equal.
+pub fn Mask.trimmed(self, picture: Dimensions) -> Mask {
+  claim every x: Int, y: Int {
+    if is_within(picture, x, y) { is_covered(result, x, y) == is_covered(self, x, y) }
+  }
+
+  match self {
+    :everywhere | :nowhere => self
+    :inside(shape) => shape.trimmed(picture)
+    :outside(shape) => shape.trimmed(picture).inverted()
+  }
+}

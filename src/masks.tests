@@ -45,3 +45,13 @@ test "a shape that's carried out of range has left the picture" {
   expect Mask.inside(far).after(view) == :nowhere
   expect Mask.outside(far).after(view) == :everywhere
 }
+
+test "a mask that covers all or none of a picture loses its shape, and no other does" {
+  picture = Dimensions { width: 3, height: 2 }
+  drawn_shape = shape(each(Outline.all), each(-5..4), each(-4..3), each(1, 2, 7, 8), each(1, 4, 7))
+  mask = if each(true, false) { Mask.inside(drawn_shape) } else { Mask.outside(drawn_shape) }
+  trimmed = mask.trimmed(picture)
+  expect drawn(trimmed, 3, 2) == drawn(mask, 3, 2)
+  expect (trimmed is :everywhere) == (drawn(mask, 3, 2) == "###/###")
+  expect (trimmed is :nowhere) == (drawn(mask, 3, 2) == ".../...")
+}

@@ -32,7 +32,7 @@ spec fn pinned_at(pinned: [Pinned], place: (Int, Int)) -> [Change] {
 }
 
 // Makes one step of all the crops, turns and flips, and puts it first, so that no correction is
-// spent on pixels that would be cut off.
+// spent on pixels that would be cut off. A correction that touches only those is left out.
 fn crop_first(recipe: Recipe) -> Recipe {
   claim has_same_coverage(result, recipe)
   claim result.steps.size <= recipe.steps.size
@@ -73,7 +73,8 @@ fn crop_first(recipe: Recipe) -> Recipe {
       }
     }
 
-    mask = each.correction.mask.after(view)
+    mask = each.correction.mask.after(view).trimmed(view.size())
+    if mask is :nowhere { continue }
     moved.add(Step { action: :correct(Correction { ..each.correction, mask }), lines: each.lines })
   }
 

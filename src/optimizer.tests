@@ -68,6 +68,18 @@ test "tone changes that cancel out are left out, but not if they clip" {
     == [[1, 2]]
 }
 
+test "a correction that's cropped away is left out, and a mask that fills the crop is dropped" {
+  left_half = Choice.crop(1, 1, 5, 1)
+  expect lines_of([dim, :mix(1, :shaped(true, :rect, 4, 0, 4, 6)), dim, left_half]) == [[4], [1, 3]]
+  expect lines_of([dim, :tone(:invert, none, :shaped(true, :rect, -1, 0, 5, 8)), left_half])
+    == [[3], [1, 2]]
+}
+
+test "a mix that touches one kept pixel still separates tone changes" {
+  expect lines_of([dim, :mix(1, :shaped(true, :rect, 3, 5, 4, 6)), dim, :crop(1, 1, 5, 1)])
+    == [[4], [1], [2], [3]]
+}
+
 test "the shorter recipe makes the same pixels, with no more work" (
   width: Small,
   height: Small,

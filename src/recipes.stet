@@ -65,7 +65,8 @@ pub spec fn color_after(changes: [Change], color: Pixel) -> Pixel {
 pub spec fn mixes_fed(changes: [Change], color: Pixel) -> [(Mix, Pixel)] {
   last = changes.last() else return []
   earlier = changes[..changes.size - 1]
-  mixes_fed(earlier, color) + if last is :mix(mix) { [(mix, color_after(earlier, color))] } else { [] }
+  mixes_fed(earlier, color)
+    + if last is :mix(mix) { [(mix, color_after(earlier, color))] } else { [] }
 }
 
 pub fn Recipe.new(scan_size: Dimensions) -> Recipe {

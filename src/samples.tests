@@ -30,7 +30,11 @@ fn gentle_tone(number: Small) -> Tone {
     5 => :contrast(1.35)
     6 => :gamma(1.8)
     7 => :levels(Levels { black: 20, white: 230 })
-    else => :curve([Knot { input: 0, output: 30 }, Knot { input: 90, output: 200 }, Knot { input: 255, output: 90 }])
+    else => :curve([
+      Knot { input: 0, output: 30 },
+      Knot { input: 90, output: 200 },
+      Knot { input: 255, output: 90 },
+    ])
   }
 }
 
@@ -73,6 +77,7 @@ pub fn recipe_of(scan_size: Dimensions, choices: [Choice]) -> Recipe {
         correction_of(:tone(gentle_tone(number), only), where_to, edit mask)
       :mix(number, where_to) => correction_of(:mix(mix_of(number)), where_to, edit mask)
     }
+
     recipe.add(Step { action, lines: [at + 1] })
   }
 
