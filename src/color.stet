@@ -6,7 +6,8 @@ pub data Pixel { red: u8, green: u8, blue: u8 }
 pub type Channel = red | green | blue
 
 // A multiplier is exact, so that it rounds the same way on every machine.
-pub type Factor = Decimal(4) where -1000 <= it <= 1000
+pub type Number = Decimal(4)
+pub type Factor = Number where -1000 <= it <= 1000
 pub type Gamma = Factor where it > 0
 pub type Shift = Int where -255 <= it <= 255
 

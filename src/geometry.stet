@@ -9,6 +9,10 @@ pub type Offset = Int where -max_side <= it <= max_side
 
 pub data Dimensions { width: Side, height: Side }
 
+pub Dimensions is Shown {
+  fn text(self) -> Text { "{@width} x {@height}" }
+}
+
 // A rectangle of pixels. A mask's may hang over the edges of the picture.
 pub data Rect { left: Offset, top: Offset, width: Side, height: Side }
 

@@ -1,0 +1,90 @@
+const size = Dimensions { width: 8, height: 6 }
+
+fn actions(text: Str) -> List<Action> { parse(text, size).steps.map(step => step.action) }
+
+fn everywhere(change: Change) -> Action { :correct(Correction { change, mask: :everywhere }) }
+
+fn mistake_in(text: Str) -> Text {
+  _ = parse(text, size) catch Mistake(mistake) { return "{mistake.line}: {mistake.message}" }
+  "no mistake"
+}
+
+test "comments, blank lines and Windows' marks are passed over, but counted" {
+  recipe = parse("\u{feff}# An album\r\n\r\n  invert\t# a negative\r\nturn left", size)
+  expect recipe.steps.map(step => step.lines) == [[3], [4]]
+  expect actions("") == []
+}
+
+test "geometry is measured on the picture that the steps above have left" {
+  expect actions("turn right\ncrop 1 2 5 6 then flip diagonal\nflip vertical") == [
+    :remap(View { crop: size.rect(), orientation: :turn_right }),
+    :remap(View {
+      crop: Rect { left: 1, top: 2, width: 5, height: 6 },
+      orientation: :flip_diagonal,
+    }),
+    :remap(View {
+      crop: Rect { left: 0, top: 0, width: 6, height: 5 },
+      orientation: :flip_vertical,
+    }),
+  ]
+  expect parse("turn right\ncrop 0 0 8 6", size) fails Misfit { line: 2, .. }
+  expect parse("crop 0 1 8 6", size) fails Misfit { line: 1, .. }
+}
+
+test "each tone change and mix" {
+  expect actions("brightness -5\ngain 1.25 on blue\ncontrast +2\ngamma 0.8\nlevels 3 250") == [
+    everywhere(:tone(:brightness(-5), none)),
+    everywhere(:tone(:gain(1.25), :blue)),
+    everywhere(:tone(:contrast(2), none)),
+    everywhere(:tone(:gamma(0.8), none)),
+    everywhere(:tone(:levels(Levels { black: 3, white: 250 }), none)),
+  ]
+  curve = Tone.curve([Knot { input: 0, output: 9 }, Knot { input: 200, output: 7 }])
+  expect actions("curve 0:9 200:7 on red") == [everywhere(:tone(curve, :red))]
+  expect actions("grayscale") == actions("mix" + " 0.299 0.587 0.114".repeat(3))
+  expect actions("mix 1 2 3 4 5 6 7 8 9") == [
+    everywhere(:mix(Mix {
+      red: Weights { red: 1, green: 2, blue: 3 },
+      green: Weights { red: 4, green: 5, blue: 6 },
+      blue: Weights { red: 7, green: 8, blue: 9 },
+    })),
+  ]
+}
+
+test "a mask may hang over the edge" {
+  shape = Shape { outline: :ellipse, frame: Rect { left: -2, top: 1, width: 30, height: 4 } }
+  expect actions("invert on green outside ellipse -2 1 30 4")
+    == [:correct(Correction { change: :tone(:invert, :green), mask: :outside(shape) })]
+}
+
+test "a mistake says what was expected" {
+  expect mistake_in("invert\nblur 3")
+    == "2: expected a step, such as crop, turn, flip, curve or mix, but found 'blur'"
+  expect mistake_in("turn") == "1: expected left, right or half, but the line ends"
+  expect mistake_in("crop 0 0 0 1") == "1: expected a width from 1 to 1000000000, but found '0'"
+  expect mistake_in("levels 9 9") == "1: expected a white level from 10 to 255, but found '9'"
+  expect mistake_in("turn left inside rect 0 0 1 1")
+    == "1: expected the end of the line, but found 'inside'"
+}
+
+test "nothing is guessed or rounded" {
+  text = each(
+    "gain 1.00001",
+    "gain 1001",
+    "gamma 0",
+    "gamma -1",
+    "brightness 256",
+    "brightness 1.5",
+    "curve 0:0",
+    "curve 5:0 5:9",
+    "curve 0:0 256:1",
+    "mix 1 0 0",
+    "grayscale on red",
+    "crop -1 0 1 1",
+    "crop 0 0 1 1 then",
+    "invert inside blob 0 0 1 1",
+    "invert on",
+    "crop 0 0 1 99999999999999999999",
+  )
+  expect parse(text, size) fails Mistake { line: 1, .. }
+}
