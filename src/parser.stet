@@ -1,5 +1,8 @@
 // Reads a recipe's text, which has a step on each line. README.md describes the steps.
-import ./color { Change, Channel, Factor, Gamma, Knot, Knots, Levels, Mix, Number, Tone, Weights }
+import arrays
+import ./color {
+  Change, Channel, Factor, Gamma, Knot, Knots, Levels, Mix, Number, Table, Tables, Tone, Weights,
+}
 import ./geometry { Dimensions, Orientation, Rect, View, max_side }
 import ./masks { Mask, Outline, Shape }
 import ./recipes { Action, Correction, Recipe, Step }
@@ -14,11 +17,11 @@ pub data Misfit { line: Int, message: Text }
 type Line { number: Int, words: List<Text>, at: Size = 0 }
 
 // Leaves out comments and blank lines.
-fn lines_of(text: Str) -> List<Line> {
-  var lines = List<Line>()
+fn lines_of(text: Str) -> Deque<Line> {
+  var lines = Deque<Line>()
   for index, line in text.trim_prefix("\u{feff}").lines() {
     words = line.cut('#').0.words().map(word => Text(word))
-    if not words.is_empty() { lines.push(Line { number: index + 1, words }) }
+    if not words.is_empty() { lines.push_back(Line { number: index + 1, words }) }
   }
 
   lines
@@ -132,7 +135,75 @@ fn Line.weights(edit self) -> Weights {
 const luma = Weights { red: 0.299, green: 0.587, blue: 0.114 }
 const grayscale = Mix { red: luma, green: luma, blue: luma }
 
-fn Line.change(edit self) -> Change {
+// The tables that a recipe defines, by name.
+type Catalog = Map<Text, Table>
+
+// Reads `7` as one level, `7*3` as 7 7 7, `7..9` as 7 8 9 and `9..7` as 9 8 7.
+fn parse_run(word: Str) -> List<u8>? {
+  if word.cut('*') is (level, some(times)) {
+    count = try times.parse_digits(10)
+    return if 1 <= count <= 256 { List.filled(count, try parse_level(level)) } else { none }
+  }
+
+  (start, end) = word.cut_text("..")
+  first = Int(try parse_level(start))
+  last = Int(try parse_level(end else start))
+  List.filled_by((last - first).abs() + 1, i => u8(first + i * (last - first).sign()))
+}
+
+// Reads the table that's named next, from this line and as many of the following ones as it needs.
+fn read_table(edit lines: Deque<Line>, take heading: Line, edit catalog: Catalog) {
+  name = heading.next("a name that no other table has", word => {
+    if catalog.has(word) or word == "inside" or word == "outside" { none } else { Text(word) }
+  })
+
+  var line = heading, levels = List<u8>(), first_line = line.number
+  loop {
+    while line.peek() is not none {
+      levels.append(line.next("a level from 0 to 255, or a run such as 7*3 or 7..9", parse_run))
+    }
+
+    if not (lines.first() is some(next) and next.words[0][0].is_digit()) { break }
+    line = lines.pop_front() else panic("there's a next line")
+  }
+
+  if levels.size != 256 {
+    fail Mistake {
+      line: first_line,
+      message: "expected 256 levels, but the table has {levels.size}",
+    }
+  }
+
+  catalog[name] = arrays.filled_by(level => levels[level])
+}
+
+// Sets the tables apart from the steps, since a step may name a table that's defined below it.
+fn split_tables(take lines: Deque<Line>) -> (List<Line>, Catalog) {
+  var steps = List<Line>(), catalog = Catalog()
+  while lines.pop_front() is some(next) {
+    var line = next
+    if line.accept("table") { read_table(edit lines, line, edit catalog) } else { steps.push(line) }
+  }
+
+  (steps, catalog)
+}
+
+fn Line.table_in(edit self, catalog: Catalog) -> Table {
+  @next("the name of a table", word => copy try catalog.get(word))
+}
+
+// One table is for all the channels, and three are for red, green and blue.
+fn Line.tables(edit self, catalog: Catalog) -> Tables {
+  first = @table_in(catalog)
+  if @peek() is none | some("inside" | "outside") {
+    return Tables { red: first, green: first, blue: first }
+  }
+
+  Tables { red: first, green: @table_in(catalog), blue: @table_in(catalog) }
+}
+
+fn Line.change(edit self, catalog: Catalog) -> Change {
+  if @accept("lookup") { return :lookup(@tables(catalog)) }
   if @tone() is some(tone) { return :tone(tone, @channel()) }
   if @accept("grayscale") { return :mix(grayscale) }
   if @accept("mix") {
@@ -167,13 +238,13 @@ fn Line.orientation(edit self) -> Orientation? {
 }
 
 // `picture` is the size that the steps above have left.
-fn Line.action(edit self, picture: Dimensions) -> Action {
+fn Line.action(edit self, picture: Dimensions, catalog: Catalog) -> Action {
   if @orientation() is some(orientation) {
     return :remap(View { crop: picture.rect(), orientation })
   }
 
   if not @accept("crop") {
-    return :correct(Correction { change: @change(), mask: @mask() })
+    return :correct(Correction { change: @change(catalog), mask: @mask() })
   }
 
   crop = @rect(0)
@@ -181,10 +252,28 @@ fn Line.action(edit self, picture: Dimensions) -> Action {
   :remap(View { crop, orientation: @orientation() else fail @expected("turn or flip") })
 }
 
+// Checks a `size` line, with which a recipe says what size of picture it was made for.
+fn Line.check_size(edit self, picture: Dimensions) {
+  wanted = @dimensions()
+  @finish()
+  if wanted != picture {
+    fail Misfit {
+      line: @number,
+      message: "the recipe is for {wanted}, but the picture is {picture}",
+    }
+  }
+}
+
 pub fn parse(text: Str, scan_size: Dimensions) -> Recipe {
-  var recipe = Recipe(scan_size), lines = lines_of(text)
+  var (lines, catalog) = split_tables(lines_of(text))
+  var recipe = Recipe(scan_size)
   for edit line in lines {
-    action = line.action(recipe.final_size)
+    if line.accept("size") {
+      line.check_size(recipe.final_size)
+      continue
+    }
+
+    action = line.action(recipe.final_size, catalog)
     line.finish()
     if not recipe.has_room_for(action) {
       message = "the crop doesn't fit the picture, which is {recipe.final_size} at that step"

@@ -88,3 +88,35 @@ test "nothing is guessed or rounded" {
   )
   expect parse(text, size) fails Mistake { line: 1, .. }
 }
+
+test "a lookup names one table or three, wherever they're defined" {
+  text = "table up 0..255\nlookup up\nlookup up cut down\ntable cut 0*100\n  7 255*155\ntable down 255..0"
+  up: Table = arrays.filled_by(level => u8(level))
+  down: Table = arrays.filled_by(level => u8(255 - level))
+  cut: Table =
+    arrays.filled_by(level => if level < 100 { 0 } else if level == 100 { 7 } else { 255 })
+  expect actions(text) == [
+    everywhere(:lookup(Tables { red: up, green: up, blue: up })),
+    everywhere(:lookup(Tables { red: up, green: cut, blue: down })),
+  ]
+}
+
+test "a table has one name and 256 levels" {
+  expect mistake_in("table a 0..200\n201..254") == "1: expected 256 levels, but the table has 255"
+  expect mistake_in("table a 0..255\n0") == "1: expected 256 levels, but the table has 257"
+  expect mistake_in("table a 0..200\n256")
+    == "2: expected a level from 0 to 255, or a run such as 7*3 or 7..9, but found '256'"
+  expect mistake_in("table a 0*256\ntable a 1*256")
+    == "2: expected a name that no other table has, but found 'a'"
+  expect mistake_in("lookup b") == "1: expected the name of a table, but found 'b'"
+  expect mistake_in("table a 0*256\nlookup a a")
+    == "2: expected the name of a table, but the line ends"
+}
+
+test "a recipe that names a size refuses any other" {
+  expect actions("size 8 6") == []
+  expect parse("size 6 8", size) fails Misfit {
+    line: 1,
+    message: "the recipe is for 6 x 8, but the picture is 8 x 6",
+  }
+}
