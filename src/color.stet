@@ -13,7 +13,9 @@ pub type Shift = Int where -255 <= it <= 255
 
 // One corner of a curve, which takes the level `input` to `output`.
 pub data Knot { input: u8, output: u8 }
-pub type Knots = List<Knot> where it.size >= 2
+
+pub type Knots = List<Knot>
+  where it.size >= 2 and every i in 1..it.size { it[i - 1].input < it[i].input }
 
 pub data Levels { black: u8, white: u8 } where black < white
 
