@@ -1,21 +1,26 @@
 // The command line, the files and the exit codes. The other modules use no ports.
 import cli
 import io
+import printf
 import system
+import ./comparison { Cost, Costs, Versions }
 import ./geometry { Dimensions, Side }
-import ./grids { Grid }
+import ./grids { Grid, Outcome }
 import ./netpbm
 import ./optimizer
 import ./parser
-import ./printer
 import ./recipes { Recipe }
 
 // Shortens a photo repair recipe without changing a pixel.
 type Command =
+  // print the shorter recipe, apply both versions to each scan, and compare the work
+  | compare(recipe: cli.File, scans: Scans)
   // print the shorter recipe for scans of this size
   | shorten(recipe: cli.File, width: Side, height: Side)
   // print the repaired scan as a PPM, by the shorter recipe
   | apply(recipe: cli.File, scan: cli.File, Apply)
+
+type Scans = List<cli.File> where it.size > 0, "at least one scan is needed"
 
 data Apply {
   plain: Bool,  // write the levels as decimal text
@@ -56,7 +61,7 @@ fn write(bytes: [u8]) {
 
 fn shorten(recipe_file: cli.File, size: Dimensions) {
   recipe = read_recipe(recipe_file).for_size(size, "a scan of {size}")
-  write(printer.print(optimizer.shorten(recipe)))
+  write(Versions(recipe).listing())
 }
 
 fn apply(recipe_file: cli.File, scan_file: cli.File, options: Apply) {
@@ -64,6 +69,57 @@ fn apply(recipe_file: cli.File, scan_file: cli.File, options: Apply) {
   scan = read_scan(scan_file)
   recipe = optimizer.shorten(source.for_size(scan.size, scan_file.text()))
   write(netpbm.encode(grids.apply(recipe, scan).grid, options.plain))
+}
+
+fn apply_timed(recipe: Recipe, take scan: Grid) -> (Grid, Cost) {
+  start = Clock.monotonic()
+  Outcome { grid, work } = take grids.apply(recipe, scan)
+  (grid, Cost { steps: recipe.steps.size, work, time: Clock.monotonic() - start })
+}
+
+// `known` has the versions for each size so far. A new size's shorter recipe is printed first.
+fn compare_scan(
+  source: RecipeFile,
+  file: cli.File,
+  edit known: Map<Dimensions, Versions>,
+) -> Costs {
+  scan = read_scan(file)
+  gap = if known.is_empty() { "" } else { "\n" }
+  is_new_size = not known.has(scan.size)
+  versions =
+    known.get_or_insert_by(scan.size, () => Versions(source.for_size(scan.size, file.text())))
+  write(if is_new_size { "{gap}{versions.listing()}\n" } else { gap })
+
+  // Both versions get a copy that's made before their clocks start.
+  (expected, original) = apply_timed(versions.original, copy scan)
+  (actual, shorter) = apply_timed(versions.shorter, scan)
+  if actual != expected { panic("the shorter recipe changes no pixel") }
+
+  costs = Costs { original, shorter }
+  name = printf.replace_control_chars(file.text())
+  write("{name}: both recipes make the same {actual.size} pixels\n{costs.table()}")
+  costs
+}
+
+// One bad scan doesn't hold up the rest of an album, but it does set the exit code.
+fn compare(recipe_file: cli.File, scans: Scans) -> u8 {
+  source = read_recipe(recipe_file)
+  var known = Map<Dimensions, Versions>(), total = Costs {}, compared = 0, exit_code: u8 = 0
+  for file in scans {
+    costs = compare_scan(source, file, edit known) catch :bad_scan(message) {
+      exit_code = report(:bad_scan(message))
+      continue
+    }
+
+    total.add(costs)
+    compared += 1
+  }
+
+  if compared > 1 {
+    write("\nTotal for {compared} of {scans.size} scans\n{total.table()}")
+  }
+
+  exit_code
 }
 
 // Prints the failure on standard error, and returns its exit code.
@@ -80,6 +136,7 @@ fn main() -> u8 {
   command = cli.read<Command>("fuse") catch e { return cli.report(e) }
   {
     match command {
+      :compare(recipe, scans) => return compare(recipe, scans)
       :shorten(recipe, width, height) => shorten(recipe, Dimensions { width, height })
       :apply(recipe, scan, options) => apply(recipe, scan, options)
     }

@@ -10,6 +10,7 @@ const recipe = """
   """
 
 const shorter = """
+  # Shortened from 5 steps to 3.
   size 3 2
   crop 1 0 2 2 then turn right                            # lines 2, 5
   lookup t1                                               # lines 1, 3
@@ -48,7 +49,54 @@ test "shorten prints a recipe that can be used in place of the original" with sc
     write_file("short", printed.stdout)
     expect run_command("apply short a.pgm --plain") == CommandResult { stdout: repaired }
     expect run_command("apply short tiny.pgm")
-      == refusal("tiny.pgm: short:1: the recipe is for 3 x 2, but the picture is 1 x 1")
+      == refusal("tiny.pgm: short:2: the recipe is for 3 x 2, but the picture is 1 x 1")
+  })
+}
+
+const one_scan = """
+  a.pgm: both recipes make the same 2 x 2 pixels
+                  original  shorter  saved
+    steps                5        3    40%
+    pixels moved        10        4    60%
+    pixels toned        14        5    64%
+    pixels mixed         0        0      -
+    mask tests           2        1    50%
+    all work            26       10    61%
+    milliseconds         0        0      -
+
+  """
+
+test "compare prints the shorter recipe, and the work of both" with scenarios {
+  with_tool(() => {
+    listing = run_command("shorten recipe 3 2").stdout
+    expect run_command("compare recipe a.pgm") == CommandResult { stdout: "{listing}\n{one_scan}" }
+  })
+}
+
+test "an album gets a recipe for each size and a total, even with a bad scan in it" with scenarios {
+  with_tool(() => {
+    write_file("wide.pgm", "P2 4 2 255  1 2 3 4  5 6 7 8")
+    outcome = run_command("compare recipe a.pgm tiny.pgm wide.pgm missing a.pgm")
+    lines = outcome.stdout.lines()
+    expect lines.filter(line => line.starts_with("size")) == ["size 3 2", "size 4 2"]
+    expect outcome.stdout.count(one_scan) == 2
+    expect lines.last_items(9)[0] == "Total for 3 of 5 scans"
+    expect lines.last_items(2)[0].words().list() == ["all", "work", "84", "30", "64%"]
+    expect outcome.exit_code == 1
+    expect outcome.stderr.lines() == [
+      "fuse: tiny.pgm: recipe:5: the crop doesn't fit the picture, which is 1 x 1 at that step",
+      "fuse: missing: no such file or folder",
+    ]
+  })
+}
+
+test "steps that have no effect are named" with scenarios {
+  with_tool(() => {
+    write_file("idle", "invert\ninvert\ngain 2\ngrayscale inside rect 5 5 1 1")
+    expect run_command("shorten idle 3 2").stdout.lines().first_items(2) == [
+      "# Shortened from 4 steps to 1.",
+      "# Left out, with no effect on the result: lines 1-2, 4.",
+    ]
   })
 }
 
@@ -57,6 +105,7 @@ test "a wrong recipe or scan is refused with a reason" with scenarios {
     write_file("typo", "invert\nturn up")
     expect run_command("shorten typo 3 2")
       == refusal("typo:2: expected left, right or half, but found 'up'")
+    expect run_command("compare typo a.pgm a.pgm") == run_command("shorten typo 3 2")
     expect run_command("shorten recipe 2 2") == refusal(
       "a scan of 2 x 2: recipe:5: the crop doesn't fit the picture, which is 2 x 2 at that step"
     )
@@ -68,7 +117,9 @@ test "a wrong recipe or scan is refused with a reason" with scenarios {
 
 test "a wrong command line exits with 2" with scenarios {
   with_tool(() => {
-    for arguments in ["", "shorten recipe 0 2", "shorten recipe 3", "apply recipe"] {
+    for arguments in [
+      "", "shorten recipe 0 2", "shorten recipe 3", "apply recipe", "compare recipe",
+    ] {
       expect run_command(arguments).exit_code == 2
     }
 
