@@ -63,7 +63,7 @@ pub fn Costs.table(self) -> Text {
     @row("pixels mixed", cost => cost.work.mixed),
     @row("mask tests", cost => cost.work.mask_tests),
     @row("all work", cost => cost.work.total()),
-    @row("milliseconds", cost => cost.time.ms()),
+    @row("microseconds", cost => cost.time.micros()),
   ]
   unicode.format_table(rows, [:left, :right, :right, :right])
 }

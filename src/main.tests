@@ -62,7 +62,7 @@ const one_scan = """
     pixels mixed         0        0      -
     mask tests           2        1    50%
     all work            26       10    61%
-    milliseconds         0        0      -
+    microseconds         0        0      -
 
   """
 
