@@ -13,8 +13,7 @@ pub fn Versions.new(take original: Recipe) -> Versions {
 
 // The shorter recipe, under comments that say what became of the original.
 pub fn Versions.listing(self) -> Text {
-  var text =
-    "# Shortened from {@original.steps.size.with_noun("step", "steps")} to {@shorter.steps.size}.\n"
+  var text = "# Shortened from {@original.steps.size.with_noun("step", "steps")} to {@shorter.steps.size.with_commas()}.\n"
   kept = Set.of(@shorter.steps.flat_map(step => step.lines))
   left_out = @original.steps.flat_map(step => step.lines.filter(line => not kept.has(line)))
   if not left_out.is_empty() {

@@ -1,0 +1,30 @@
+#!/bin/sh
+# Runs the sample, a 24-megapixel scan and a 50,000-step recipe through the built program, $PROGRAM.
+set -eu
+
+examples=$(dirname "$0")/../examples
+"$PROGRAM" compare "$examples/portrait.recipe" "$examples/portrait.ppm" > out
+grep -q 'Shortened from 17 steps to 7' out
+grep -q 'all work  *136,308  *47,356  *65%' out
+
+{ printf 'P6\n6000 4000\n255\n'; seq 11000000 | head -c 72000000; } > scan.ppm
+cat > recipe <<'END'
+levels 5 70
+gain 1.25 on blue
+turn right
+brightness 24 inside ellipse 500 900 1200 800
+flip horizontal
+crop 100 100 3800 5800
+grayscale outside rect 600 600 2000 3000
+curve 0:0 64:60 192:200 255:255
+contrast 1.1
+crop 100 100 3400 5000
+END
+"$PROGRAM" compare recipe scan.ppm > out
+grep -q 'both recipes make the same 3400 x 5000 pixels' out
+"$PROGRAM" apply recipe scan.ppm > repaired.ppm
+[ "$(wc -c < repaired.ppm)" -eq $((17 + 3400 * 5000 * 3)) ]
+
+for _ in $(seq 12500); do printf 'gain 1.01\nturn left\nbrightness -1\nflip vertical\n'; done > long
+"$PROGRAM" shorten long 6000 4000 > out
+grep -q 'Shortened from 50,000 steps to 1\.' out
