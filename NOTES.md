@@ -18,3 +18,19 @@
 4. The shorter recipe never has more steps than mine, and never does more work.
 5. The recipe that's printed is the one that was compared, and I can use it as a recipe.
 6. A recipe or a scan that's wrong is refused with a reason, and my scans are never changed.
+
+## Other rules
+- Tone changes are neighbors if only geometry, or steps that were left out, come between them, and
+  their masks are the same shape in the same place on the kept picture. Nothing else is reordered.
+- A tone change with no neighbor is printed as it was written. Mixes are never combined, since each
+  one rounds and clips.
+- Tone changes that together leave every level alone are left out, and so is geometry that cancels.
+- A crop has to fit inside the picture. It's never trimmed to fit.
+- Work counts a pixel once for each step that moves, tones or mixes it, and once for each mask that's
+  tested on it. An `inside` mask is only tested within its frame. Times are measured, and vary.
+- `compare` reports a scan that's unreadable or doesn't fit the recipe, and goes on with the album.
+  A mistake in the recipe stops it.
+- A picture's sides are at most 1,000,000,000 pixels, so that ellipses are exact. A file holds one
+  picture, whose highest level is 255. A gray scan is read and written as color.
+- The exit code is 1 for a bad recipe or scan, 2 for a wrong command line, and 3 for lost output.
+- The program writes no files.
