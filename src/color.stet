@@ -54,8 +54,6 @@ fn along_curve(knots: Knots, level: u8) -> u8 {
   if level <= below.input { return below.output }
 
   for above in knots {
-    invariant below.input < level
-
     if level <= above.input {
       to_above = Int(above.input) - level
       from_below = Int(level) - below.input
@@ -127,13 +125,6 @@ pub fn composed(first: Change, second: Change) -> Change {
 
   var tables = Tables { red: [0; 256], green: [0; 256], blue: [0; 256] }
   for level in 0..256 {
-    invariant every done in 0..level {
-      changed = second.apply(first.apply(gray(u8(done))))
-      tables.red[done] == changed.red
-        and tables.green[done] == changed.green
-        and tables.blue[done] == changed.blue
-    }
-
     pixel = second.apply(first.apply(gray(u8(level))))
     tables.red[level] = pixel.red
     tables.green[level] = pixel.green

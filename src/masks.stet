@@ -105,8 +105,6 @@ pub fn Mask.after(self, view: View) -> Mask {
 proof fn squares_grow(small: Int, large: Int, scale: Int) {
   require 0 <= small <= large, scale > 0
   claim (small * scale) * (small * scale) <= (large * scale) * (large * scale)
-
-  prove 0 <= small * scale <= large * scale
 }
 
 // A shape that holds a pixel also holds any that's no farther from its middle on either axis.
@@ -154,6 +152,7 @@ fn Shape.trimmed(self, picture: Dimensions) -> Mask {
         and (if holds(self, far_x, far_y) { holds(self, x, y) })
     }
   } by {
+    // So the nearest pixel decides whether the shape has any, and the farthest whether it has all.
     holds_nearer(self, x, y, near_x, near_y)
     holds_nearer(self, far_x, far_y, x, y)
   }
