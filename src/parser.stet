@@ -1,5 +1,4 @@
 // Reads a recipe's text, which has a step on each line. README.md describes the steps.
-import arrays
 import ./color {
   Change, Channel, Factor, Gamma, Knot, Knots, Levels, Mix, Number, Table, Tables, Tone, Weights,
 }
@@ -174,7 +173,9 @@ fn read_table(edit lines: Deque<Line>, take heading: Line, edit catalog: Catalog
     }
   }
 
-  catalog[name] = arrays.filled_by(level => levels[level])
+  var table: Table = [0; 256]
+  for at, level in levels { table[at] = level }
+  catalog[name] = table
 }
 
 // Sets the tables apart from the steps, since a step may name a table that's defined below it.

@@ -89,12 +89,17 @@ test "nothing is guessed or rounded" {
   expect parse(text, size) fails Mistake { line: 1, .. }
 }
 
+fn table_of(output: fn(Int) -> u8) -> Table {
+  var table: Table = [0; 256]
+  for level in 0..256 { table[level] = output(level) }
+  table
+}
+
 test "a lookup names one table or three, wherever they're defined" {
   text = "table up 0..255\nlookup up\nlookup up cut down\ntable cut 0*100\n  7 255*155\ntable down 255..0"
-  up: Table = arrays.filled_by(level => u8(level))
-  down: Table = arrays.filled_by(level => u8(255 - level))
-  cut: Table =
-    arrays.filled_by(level => if level < 100 { 0 } else if level == 100 { 7 } else { 255 })
+  up = table_of(level => u8(level))
+  down = table_of(level => u8(255 - level))
+  cut = table_of(level => if level < 100 { 0 } else if level == 100 { 7 } else { 255 })
   expect actions(text) == [
     everywhere(:lookup(Tables { red: up, green: up, blue: up })),
     everywhere(:lookup(Tables { red: up, green: cut, blue: down })),
