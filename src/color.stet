@@ -41,19 +41,72 @@ pub type Change = tone(Tone, only: Channel?) | lookup(Tables) | mix(Mix)
 // The number of a Factor's units that make 1.
 const unit = 10_000
 
+// Says that `level` is the fraction, rounded and clipped: the fraction is at most a half below it,
+// and less than a half above it, except that 0 and 255 also take everything beyond them.
+pub spec fn is_nearest(level: Int, numerator: Int, denominator: Int) -> Bool {
+  (level == 0 or (2 * level - 1) * denominator <= 2 * numerator)
+    and (level == 255 or 2 * numerator < (2 * level + 1) * denominator)
+}
+
+// Says that the straight line through two knots takes the level `v` to `answer`.
+pub spec fn is_on_line(answer: Int, from: Knot, to: Knot, v: Int) -> Bool {
+  run = to.input - from.input
+  is_nearest(answer, from.output * run + (v - from.input) * (to.output - from.output), run)
+}
+
+pub spec fn is_on_curve(answer: Int, knots: [Knot], v: Int) -> Bool {
+  (if knots.first() is some(first) and v <= first.input { answer == first.output })
+    and (if knots.last() is some(last) and v >= last.input { answer == last.output })
+    and every i in 1..knots.size {
+      if knots[i - 1].input <= v <= knots[i].input { is_on_line(answer, knots[i - 1], knots[i], v) }
+    }
+}
+
+// README.md's formulas, which share nothing with the code below. A factor is in ten-thousandths.
+pub spec fn follows_tone(answer: Int, tone: Tone, v: Int) -> Bool {
+  match tone {
+    :brightness(n) => is_nearest(answer, v + n, 1)
+    :gain(f) => is_nearest(answer, v * f.units, 10_000)
+    :contrast(f) => is_nearest(answer, (v - 128) * f.units + 128 * 10_000, 10_000)
+    :gamma(_) => true  // A proof can't follow a power of floats, so this one is left to the tests.
+    :levels(levels) => is_nearest(answer, (v - levels.black) * 255, levels.white - levels.black)
+    :curve(knots) => is_on_curve(answer, knots, v)
+    :invert => answer == 255 - v
+  }
+}
+
+pub spec fn follows_weights(answer: Int, weights: Weights, pixel: Pixel) -> Bool {
+  Weights { red, green, blue } = weights
+  sum = pixel.red * red.units + pixel.green * green.units + pixel.blue * blue.units
+  is_nearest(answer, sum, 10_000)
+}
+
+pub spec fn level_of(pixel: Pixel, channel: Channel) -> u8 {
+  match channel {
+    :red => pixel.red
+    :green => pixel.green
+    :blue => pixel.blue
+  }
+}
+
 // The level that's nearest to the fraction.
 fn rounded(numerator: Int, denominator: Int) -> u8 {
   require -(1 << 40) <= numerator <= 1 << 40, 1 <= denominator <= unit
+  claim is_nearest(result, numerator, denominator)
 
   u8((2 * numerator + denominator).floor_div(2 * denominator).clamp(0, 255))
 }
 
 // A curve is straight between its knots, and flat beyond the first and the last.
 fn along_curve(knots: Knots, level: u8) -> u8 {
+  claim is_on_curve(result, knots, level)
+
   var below = knots[0]
   if level <= below.input { return below.output }
 
-  for above in knots {
+  for at, above in knots {
+    invariant below == knots[max(at - 1, 0)] and below.input < level
+
     if level <= above.input {
       to_above = Int(above.input) - level
       from_below = Int(level) - below.input
@@ -67,6 +120,8 @@ fn along_curve(knots: Knots, level: u8) -> u8 {
 }
 
 pub fn Tone.apply(self, level: u8) -> u8 {
+  claim follows_tone(result, self, level)
+
   match self {
     :brightness(shift) => rounded(shift + level, 1)
     :gain(factor) => rounded(factor.units * level, unit)
@@ -82,12 +137,30 @@ pub fn Tone.apply(self, level: u8) -> u8 {
 }
 
 fn Weights.apply(self, pixel: Pixel) -> u8 {
+  claim follows_weights(result, self, pixel)
+
   rounded(@red.units * pixel.red + @green.units * pixel.green + @blue.units * pixel.blue, unit)
 }
 
 pub fn Change.apply(self, pixel: Pixel) -> Pixel {
   claim never panics
   claim terminates
+  claim match self {
+    :tone(tone, only) => every channel: Channel {
+      (before, after) = (level_of(pixel, channel), level_of(result, channel))
+      if only is none or only == channel {
+        after == tone.apply(before) and follows_tone(after, tone, before)
+      } else {
+        after == before
+      }
+    }
+    :lookup(tables) => result.red == tables.red[pixel.red]
+      and result.green == tables.green[pixel.green]
+      and result.blue == tables.blue[pixel.blue]
+    :mix(mix) => follows_weights(result.red, mix.red, pixel)
+      and follows_weights(result.green, mix.green, pixel)
+      and follows_weights(result.blue, mix.blue, pixel)
+  }
 
   Pixel { red, green, blue } = pixel
   match self {
@@ -146,4 +219,29 @@ pub fn Change.is_neutral_tone(self) -> Bool {
   }
 
   true
+}
+
+// A change that should only lighten or darken never turns the order of two levels around, as it
+// would if a highlight wrapped past white.
+pub proof fn highlights_stay_lighter(tone: Tone, dark: u8, light: u8) {
+  require dark <= light
+  require match tone {
+    :brightness(_) | :levels(_) => true
+    :gain(factor) | :contrast(factor) => factor >= 0
+    :gamma(_) | :curve(_) | :invert => false
+  }
+
+  claim tone.apply(dark) <= tone.apply(light)
+}
+
+// A curve goes through each point that the restorer gave.
+pub proof fn curve_meets_its_knots(knots: Knots, at: Int) {
+  require 0 <= at < knots.size
+  claim Tone.curve(knots).apply(knots[at].input) == knots[at].output
+}
+
+// Weights that add up to 1 leave every gray as it was, so rounding can't tint a gray print.
+pub proof fn balanced_mix_keeps_grays(mix: Mix, level: u8) {
+  require every row in [mix.red, mix.green, mix.blue] { row.red + row.green + row.blue == 1 }
+  claim Change.mix(mix).apply(gray(level)) == gray(level)
 }

@@ -13,6 +13,12 @@ test "halves round up" {
   expect applied(:contrast(1.5), [0, 127, 128, 129, 255]) == [0, 127, 128, 130, 255]
 }
 
+test "a negative contrast turns the levels around, and its halves still round up" {
+  expect applied(:contrast(-1), [0, 1, 128, 255]) == [255, 255, 128, 1]
+  expect applied(:contrast(-0.5), [127, 129, 131]) == [129, 128, 127]
+  expect applied(:contrast(-1000), [0, 127, 128, 129, 255]) == [255, 255, 128, 0, 0]
+}
+
 test "a gamma above 1 lightens, and keeps black and white" {
   expect applied(:gamma(2), [0, 1, 64, 255]) == [0, 16, 128, 255]
   expect applied(:gamma(0.5), [0, 128, 255]) == [0, 64, 255]
