@@ -27,6 +27,32 @@ test "a gamma above 1 lightens, and keeps black and white" {
   expect Tone.gamma(1).apply(level) == level
 }
 
+// No claim covers gamma, so this tries it wherever a small error would show. A level's answer only
+// grows with the gamma, and passes from `answer` to the next at a gamma that logarithms give.
+test "every level's answer steps up at exactly the right gamma" {
+  for level in 1..255 {
+    for answer in 0..255 {
+      turning_point = 10_000.0 * (F64(level) / 255.0).ln() / ((F64(answer) + 0.5) / 255.0).ln()
+      below = turning_point.floor().to_int() else panic("it's finite")
+
+      // The logarithms' own error is smaller than this, so it can't have picked the wrong side.
+      expect (turning_point - turning_point.round()).abs() > turning_point * 2e-13
+      if Gamma.of(Number.units(below)) is some(gamma) {
+        expect Tone.gamma(gamma).apply(u8(level)) <= answer
+      }
+
+      if Gamma.of(Number.units(below + 1)) is some(gamma) {
+        expect Tone.gamma(gamma).apply(u8(level)) > answer
+      }
+    }
+  }
+}
+
+test "any gamma keeps black and white, and the order of the levels" (gamma: Gamma) {
+  levels = applied(:gamma(gamma), List.filled_by(256, level => u8(level)))
+  expect levels[0] == 0 and levels[255] == 255 and levels.is_sorted()
+}
+
 test "levels stretch the range between black and white" {
   levels = Levels { black: 10, white: 110 }
   expect applied(:levels(levels), [0, 10, 11, 60, 110, 255]) == [0, 0, 3, 128, 255, 255]
