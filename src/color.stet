@@ -207,11 +207,13 @@ pub fn composed(first: Change, second: Change) -> Change {
   :lookup(tables)
 }
 
-// Whether this is a tone change that leaves every level as it was.
+// Says that this is a tone change that leaves every level as it was.
+pub spec fn is_idle(change: Change) -> Bool {
+  change is not :mix(_) and every pixel: Pixel { change.apply(pixel) == pixel }
+}
+
 pub fn Change.is_neutral_tone(self) -> Bool {
-  claim if result {
-    @is_tone() and every pixel: Pixel { @apply(pixel) == pixel }
-  }
+  claim result == is_idle(self)
 
   if not @is_tone() { return false }
   for level in 0..256 {

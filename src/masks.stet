@@ -37,6 +37,18 @@ pub spec fn is_covered(mask: Mask, x: Int, y: Int) -> Bool {
   }
 }
 
+// Says that a mask only has a shape if it needs one, because it covers some of the picture's pixels
+// and not others, and that a rectangle stops at the edges.
+pub spec fn is_trimmed(mask: Mask, picture: Dimensions) -> Bool {
+  opaque
+  match mask {
+    :everywhere | :nowhere => true
+    :inside(shape) | :outside(shape) => (shape.outline is :ellipse or shape.frame.fits(picture))
+      and (any x: Int, y: Int { is_within(picture, x, y) and holds(shape, x, y) })
+      and (any x: Int, y: Int { is_within(picture, x, y) and not holds(shape, x, y) })
+  }
+}
+
 fn square(n: Int) -> i128 { i128(n) * n }
 
 fn Shape.has(self, x: Offset, y: Offset) -> Bool {
@@ -140,6 +152,7 @@ fn nearest_and_farthest(start: Offset, length: Side, size: Side) -> (Offset, Off
 }
 
 fn Shape.trimmed(self, picture: Dimensions) -> Mask {
+  claim is_trimmed(result, picture)
   claim every x: Int, y: Int {
     if is_within(picture, x, y) { is_covered(result, x, y) == holds(self, x, y) }
   }
@@ -177,6 +190,7 @@ fn Mask.inverted(self) -> Mask {
 // The same pixels of a picture, said more simply: a mask that covers all or none of them loses its
 // shape, and a rectangle stops at the edges. Masks that differed only off the picture become equal.
 pub fn Mask.trimmed(self, picture: Dimensions) -> Mask {
+  claim is_trimmed(result, picture)
   claim every x: Int, y: Int {
     if is_within(picture, x, y) { is_covered(result, x, y) == is_covered(self, x, y) }
   }

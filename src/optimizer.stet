@@ -1,8 +1,8 @@
 // Shortens a recipe without changing a pixel of what it makes.
 import ./grids { Grid }
 import ./geometry { Dimensions, View, is_within, shown_at }
-import ./masks { is_covered }
-import ./color { Change, Pixel, composed }
+import ./masks { is_covered, is_trimmed }
+import ./color { Change, Pixel, composed, is_idle }
 import ./recipes {
   Correction, Recipe, Step, changes_at, color_after, mixes_fed, origin, size_after,
 }
@@ -14,6 +14,18 @@ spec fn has_same_coverage(a: Recipe, b: Recipe) -> Bool {
     if is_within(a.final_size, x, y) {
       origin(a.steps, x, y) == origin(b.steps, x, y)
         and changes_at(a.steps, x, y) == changes_at(b.steps, x, y)
+    }
+  }
+}
+
+// Says that there's one crop, turn or flip at most, which goes first and does something, and that
+// each correction covers some of the pixels that are kept.
+pub spec fn is_cropped_first(recipe: Recipe) -> Bool {
+  every at, step in recipe.steps {
+    match step.action {
+      :remap(view) => at == 0 and view != View.whole(recipe.scan_size)
+      :correct(correction) =>
+        correction.mask is not :nowhere and is_trimmed(correction.mask, recipe.final_size)
     }
   }
 }
@@ -36,7 +48,7 @@ spec fn pinned_at(pinned: [Pinned], place: (Int, Int)) -> [Change] {
 fn crop_first(recipe: Recipe) -> Recipe {
   claim has_same_coverage(result, recipe)
   claim result.steps.size <= recipe.steps.size
-  claim every at in 1..result.steps.size { result.steps[at].action is :correct(_) }
+  claim is_cropped_first(result)
 
   scan_size = recipe.scan_size
   var view = View.whole(scan_size), view_lines = List<Int>(), pinned = List<Pinned>()
@@ -66,6 +78,7 @@ fn crop_first(recipe: Recipe) -> Recipe {
   if view != View.whole(scan_size) { moved.add(Step { action: :remap(view), lines: view_lines }) }
   for at, each in pinned {
     invariant moved.scan_size == scan_size and moved.final_size == view.size()
+    invariant is_cropped_first(moved)
     invariant every x: Int, y: Int {
       if is_within(view.size(), x, y) {
         origin(moved.steps, x, y) == shown_at(view, x, y)
@@ -98,6 +111,21 @@ pub spec fn is_equivalent(a: [Step], b: [Step], size: Dimensions) -> Bool {
   }
 }
 
+spec fn are_tones_on_one_mask(a: Step, b: Step) -> Bool {
+  a.action is :correct(first)
+    and b.action is :correct(second)
+    and first.change is not :mix(_)
+    and second.change is not :mix(_)
+    and first.mask == second.mask
+}
+
+// Says that every tone change does something, and that no two in a row have the same mask.
+pub spec fn is_fused(steps: [Step]) -> Bool {
+  (every step in steps {
+    if step.action is :correct(correction) { not is_idle(correction.change) }
+  }) and every at in 1..steps.size { not are_tones_on_one_mask(steps[at - 1], steps[at]) }
+}
+
 fn can_fuse(first: Correction, second: Correction) -> Bool {
   first.change.is_tone() and second.change.is_tone() and first.mask == second.mask
 }
@@ -106,6 +134,13 @@ fn can_fuse(first: Correction, second: Correction) -> Bool {
 fn add_fused(edit recipe: Recipe, correction: Correction, lines: [Int]) {
   claim recipe.scan_size == old recipe.scan_size and recipe.final_size == old recipe.final_size
   claim recipe.steps.size <= (old recipe.steps).size + 1
+  claim if is_fused(old recipe.steps) { is_fused(recipe.steps) }
+  claim if is_cropped_first(old recipe)
+      and correction.mask is not :nowhere
+      and is_trimmed(correction.mask, recipe.final_size) {
+    is_cropped_first(recipe)
+  }
+
   claim every x: Int, y: Int {
     origin(recipe.steps, x, y) == origin(old recipe.steps, x, y)
       and act_alike(
@@ -128,15 +163,24 @@ fn add_fused(edit recipe: Recipe, correction: Correction, lines: [Int]) {
 
 // Makes one lookup of each run of tone changes that have the same mask.
 fn fuse_tones(recipe: Recipe) -> Recipe {
+  proved require is_cropped_first(recipe)
   claim result.scan_size == recipe.scan_size and result.final_size == recipe.final_size
   claim is_equivalent(result.steps, recipe.steps, recipe.final_size)
   claim result.steps.size <= recipe.steps.size
+  claim is_cropped_first(result) and is_fused(result.steps)
+
+  prove every at in 1..=recipe.steps.size {
+    size_after(recipe.scan_size, recipe.steps[..at])
+      == size_after(recipe.scan_size, recipe.steps[..1])
+  }
 
   var fused = Recipe(recipe.scan_size)
   for at, step in recipe.steps {
     invariant fused.scan_size == recipe.scan_size and fused.steps.size <= at
     invariant fused.final_size == size_after(recipe.scan_size, recipe.steps[..at])
     invariant is_equivalent(fused.steps, recipe.steps[..at], fused.final_size)
+    invariant at == 0 or fused.final_size == recipe.final_size
+    invariant is_cropped_first(fused) and is_fused(fused.steps)
 
     match step.action {
       :remap(_) => fused.add(step)
@@ -151,6 +195,7 @@ pub fn shorten(recipe: Recipe) -> Recipe {
   claim result.scan_size == recipe.scan_size and result.final_size == recipe.final_size
   claim is_equivalent(result.steps, recipe.steps, recipe.final_size)
   claim result.steps.size <= recipe.steps.size
+  claim is_cropped_first(result) and is_fused(result.steps)
 
   fuse_tones(crop_first(recipe))
 }

@@ -98,4 +98,16 @@ test "the shorter recipe makes the same pixels, with no more work" (
 test "there's nothing left to shorten" (choices: List<Choice>) {
   short = shorten(recipe_of(size, choices))
   expect shorten(short).steps == short.steps
+  for at, step in short.steps {
+    :correct(correction) = step.action else {
+      expect at == 0
+      continue
+    }
+
+    if at > 0 and short.steps[at - 1].action is :correct(before) {
+      expect before.change is :mix(_)
+        or correction.change is :mix(_)
+        or before.mask != correction.mask
+    }
+  }
 }
