@@ -3,6 +3,7 @@ import ./color { Change, Pixel }
 import ./geometry { Dimensions, View, is_within, shown_at }
 import ./masks { is_covered }
 import ./recipes { Correction, Recipe, Step, changes_at, color_after, origin, size_after }
+import ./workload { Task, covered_in, covered_in_row, reach, tested_on, work_of }
 
 pub type Grid { pub readonly size: Dimensions, pub readonly rows: List<List<Pixel>> }
   claim @rows.size == @size.height
@@ -10,6 +11,15 @@ pub type Grid { pub readonly size: Dimensions, pub readonly rows: List<List<Pixe
 
 // Each of these counts a pixel once for each step that handles it.
 pub data Work { moved: Int = 0, toned: Int = 0, mixed: Int = 0, mask_tests: Int = 0 }
+
+pub spec fn spent_on(work: Work, task: Task) -> Int {
+  match task {
+    :moving => work.moved
+    :toning => work.toned
+    :mixing => work.mixed
+    :testing_mask => work.mask_tests
+  }
+}
 
 pub data Outcome { grid: Grid, work: Work }
 
@@ -45,8 +55,12 @@ fn correct_row(edit row: [Pixel], y: Int, left: Int, right: Int, correction: Cor
       == if left <= x < right { corrected(correction, (old row)[x], x, y) } else { (old row)[x] }
   }
 
+  claim result == covered_in_row(correction.mask, y, left, right)
+
   var covered = 0
   for x in left..right {
+    invariant covered == covered_in_row(correction.mask, y, left, x)
+
     if correction.mask.covers(x, y) {
       row[x] = correction.change.apply(row[x])
       covered += 1
@@ -62,12 +76,22 @@ fn Grid.correct(edit self, correction: Correction, edit work: Work) {
     @rows[y][x] == corrected(correction, (old @rows)[y][x], x, y)
   }
 
+  claim every task: Task {
+    spent_on(work, task)
+      == spent_on(old work, task) + covered_in(reach(task, correction), @size.rect())
+  }
+
+  proof workload.bounds_lose_nothing(correction.mask, @size)
   bounds = correction.mask.bounds(@size) else return
   var covered = 0
   for y in bounds.top..bounds.bottom() {
+    invariant covered == range_list(bounds.top, y)
+      .sum(row => covered_in_row(correction.mask, row, bounds.left, bounds.left + bounds.width))
+
     covered += correct_row(edit @rows[y], y, bounds.left, bounds.right(), correction)
   }
 
+  prove covered == covered_in(correction.mask, bounds)
   if correction.change.is_tone() { work.toned += covered } else { work.mixed += covered }
   if correction.mask is not :everywhere { work.mask_tests += bounds.width * bounds.height }
 }
@@ -85,10 +109,16 @@ pub spec fn is_result(grid: Grid, steps: [Step], scan: Grid) -> Bool {
 pub fn apply(recipe: Recipe, take scan: Grid) -> Outcome {
   require scan.size == recipe.scan_size
   claim is_result(result.grid, recipe.steps, old scan)
+  claim every task: Task {
+    spent_on(result.work, task) == work_of(task, recipe.scan_size, recipe.steps)
+  }
 
   var grid = scan, work = Work {}
   for at, step in recipe.steps {
     invariant is_result(grid, recipe.steps[..at], old scan)
+    invariant every task: Task {
+      spent_on(work, task) == work_of(task, recipe.scan_size, recipe.steps[..at])
+    }
 
     match step.action {
       :remap(view) => {

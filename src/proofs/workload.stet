@@ -1,0 +1,114 @@
+// Lemmas about counting the pixels that a mask covers.
+part of workload
+
+proof fn sum_within(f: fn(Int) -> Int, from: Int, to: Int, g: fn(Int) -> Int, low: Int, high: Int) {
+  decreases to - from
+  require every i in low..high { g(i) >= 0 }
+  require every i in from..to {
+    f(i) <= if low <= i < high { g(i) } else { 0 }
+  }
+
+  claim range_list(from, to).sum(f)
+    <= range_list(low, min(to, high)).sum(g)
+    <= range_list(low, high).sum(g)
+
+  if from < to { sum_within(f, from, to - 1, g, low, high) }
+  if low <= to <= high { range_list_join(low, to, high) }
+}
+
+pub spec fn is_in(rect: Rect, x: Int, y: Int) -> Bool {
+  rect.left <= x < rect.left + rect.width and rect.top <= y < rect.top + rect.height
+}
+
+// If each pixel that's counted on one side is also counted on the other, that side has no more.
+pub proof fn covers_no_more(a: Mask, in_a: Rect, b: Mask, in_b: Rect) {
+  require every x: Int, y: Int {
+    if is_in(in_a, x, y) and is_covered(a, x, y) { is_in(in_b, x, y) and is_covered(b, x, y) }
+  }
+
+  claim covered_in(a, in_a) <= covered_in(b, in_b)
+
+  (a_right, b_right) = (in_a.left + in_a.width, in_b.left + in_b.width)
+  prove every y in in_a.top..in_a.top + in_a.height {
+    covered_in_row(a, y, in_a.left, a_right)
+      <= if in_b.top <= y < in_b.top + in_b.height {
+        covered_in_row(b, y, in_b.left, b_right)
+      } else {
+        0
+      }
+  } by {
+    end = if in_b.top <= y < in_b.top + in_b.height { b_right } else { in_b.left }
+    sum_within(
+      x => Int(is_covered(a, x, y)),
+      in_a.left,
+      a_right,
+      x => Int(is_covered(b, x, y)),
+      in_b.left,
+      end,
+    )
+  }
+
+  sum_within(
+    y => covered_in_row(a, y, in_a.left, a_right),
+    in_a.top,
+    in_a.top + in_a.height,
+    y => covered_in_row(b, y, in_b.left, b_right),
+    in_b.top,
+    in_b.top + in_b.height,
+  )
+}
+
+pub proof fn covers_all(mask: Mask, rect: Rect) {
+  require every x: Int, y: Int {
+    if is_in(rect, x, y) { is_covered(mask, x, y) }
+  }
+
+  claim covered_in(mask, rect) == rect.width * rect.height
+
+  right = rect.left + rect.width
+  prove every y in rect.top..rect.top + rect.height {
+    covered_in_row(mask, y, rect.left, right) == rect.width
+  } by {
+    sum_bounds(range_list(rect.left, right), x => Int(is_covered(mask, x, y)), 1, 1)
+  }
+
+  sum_bounds(
+    range_list(rect.top, rect.top + rect.height),
+    y => covered_in_row(mask, y, rect.left, right),
+    rect.width,
+    rect.width,
+  )
+}
+
+pub proof fn covers_none(mask: Mask, rect: Rect) {
+  require every x: Int, y: Int {
+    if is_in(rect, x, y) { not is_covered(mask, x, y) }
+  }
+
+  claim covered_in(mask, rect) == 0
+}
+
+// Looking only within a mask's bounds finds all that it covers, and tests just what's counted.
+pub proof fn bounds_lose_nothing(mask: Mask, picture: Dimensions) {
+  claim covered_in(:nowhere, picture.rect()) == 0
+  claim match mask.bounds(picture) {
+    none =>
+      covered_in(mask, picture.rect()) == 0 and covered_in(tested_on(mask), picture.rect()) == 0
+    some(bounds) => covered_in(mask, picture.rect()) == covered_in(mask, bounds)
+      and (mask is :everywhere
+        or covered_in(tested_on(mask), picture.rect()) == bounds.width * bounds.height)
+  }
+
+  whole = picture.rect()
+  covers_none(:nowhere, whole)
+  if mask.bounds(picture) is some(bounds) {
+    covers_no_more(mask, whole, mask, bounds)
+    covers_no_more(mask, bounds, mask, whole)
+    covers_no_more(tested_on(mask), whole, tested_on(mask), bounds)
+    covers_no_more(tested_on(mask), bounds, tested_on(mask), whole)
+    if mask is not :everywhere { covers_all(tested_on(mask), bounds) }
+  } else {
+    covers_none(mask, whole)
+    covers_none(tested_on(mask), whole)
+  }
+}
