@@ -1,10 +1,20 @@
 // Shortens a recipe without changing a pixel of what it makes.
-import ./grids { Grid }
-import ./geometry { Dimensions, View, is_within, shown_at }
+part proofs/optimizer
+
+import ./grids { Grid, spent_on }
+import ./geometry { Dimensions, Rect, View, is_within, shown_at }
 import ./masks { is_covered, is_trimmed }
 import ./color { Change, Pixel, composed, is_idle }
 import ./recipes {
   Correction, Recipe, Step, changes_at, color_after, mixes_fed, origin, size_after,
+}
+import ./workload { Task, covered_in, covers_no_more, reach, view_keeps_count, work_of }
+
+// Says that `a` moves, tones, mixes and tests no more pixels than `b`, each counted by itself.
+pub spec fn does_no_more_work(a: Recipe, b: Recipe) -> Bool {
+  every task: Task {
+    work_of(task, a.scan_size, a.steps) <= work_of(task, b.scan_size, b.steps)
+  }
 }
 
 // Says that each pixel of the two results comes from the same place in the scan, and is touched by
@@ -47,7 +57,7 @@ spec fn pinned_at(pinned: [Pinned], place: (Int, Int)) -> [Change] {
 // spent on pixels that would be cut off. A correction that touches only those is left out.
 fn crop_first(recipe: Recipe) -> Recipe {
   claim has_same_coverage(result, recipe)
-  claim result.steps.size <= recipe.steps.size
+  claim result.steps.size <= recipe.steps.size and does_no_more_work(result, recipe)
   claim is_cropped_first(result)
 
   scan_size = recipe.scan_size
@@ -62,13 +72,20 @@ fn crop_first(recipe: Recipe) -> Recipe {
       }
     }
 
+    invariant every task: Task {
+      view_work(task, view, scan_size) + pinned_work(task, pinned, view.crop)
+        <= work_of(task, scan_size, recipe.steps[..at])
+    }
+
     match step.action {
       :remap(next) => {
+        proof cropping_adds_no_work(pinned, view.then(next, scan_size).crop, view.crop)
         view = view.then(next, scan_size)
         view_lines.extend(step.lines)
       }
       :correct(correction) => {
         mask = correction.mask.before(view, scan_size)
+        proof pinning_adds_no_work(correction, Correction { ..correction, mask }, view, scan_size)
         pinned.push(Pinned { correction: Correction { ..correction, mask }, lines: step.lines })
       }
     }
@@ -86,7 +103,13 @@ fn crop_first(recipe: Recipe) -> Recipe {
       }
     }
 
+    invariant every task: Task {
+      work_of(task, scan_size, moved.steps)
+        <= view_work(task, view, scan_size) + pinned_work(task, pinned[..at], view.crop)
+    }
+
     mask = each.correction.mask.after(view).trimmed(view.size())
+    proof placing_adds_no_work(each.correction, Correction { ..each.correction, mask }, view)
     if mask is :nowhere { continue }
     moved.add(Step { action: :correct(Correction { ..each.correction, mask }), lines: each.lines })
   }
@@ -150,6 +173,12 @@ fn add_fused(edit recipe: Recipe, correction: Correction, lines: [Int]) {
       )
   }
 
+  claim every task: Task {
+    work_of(task, recipe.scan_size, recipe.steps)
+      <= work_of(task, recipe.scan_size, old recipe.steps)
+        + covered_in(reach(task, correction), recipe.final_size.rect())
+  }
+
   var change = correction.change, all_lines = List<Int>()
   if recipe.steps.last()?.action is some(:correct(last)) and can_fuse(last, correction) {
     change = composed(last.change, change)
@@ -166,7 +195,7 @@ fn fuse_tones(recipe: Recipe) -> Recipe {
   proved require is_cropped_first(recipe)
   claim result.scan_size == recipe.scan_size and result.final_size == recipe.final_size
   claim is_equivalent(result.steps, recipe.steps, recipe.final_size)
-  claim result.steps.size <= recipe.steps.size
+  claim result.steps.size <= recipe.steps.size and does_no_more_work(result, recipe)
   claim is_cropped_first(result) and is_fused(result.steps)
 
   prove every at in 1..=recipe.steps.size {
@@ -181,6 +210,10 @@ fn fuse_tones(recipe: Recipe) -> Recipe {
     invariant is_equivalent(fused.steps, recipe.steps[..at], fused.final_size)
     invariant at == 0 or fused.final_size == recipe.final_size
     invariant is_cropped_first(fused) and is_fused(fused.steps)
+    invariant every task: Task {
+      work_of(task, recipe.scan_size, fused.steps)
+        <= work_of(task, recipe.scan_size, recipe.steps[..at])
+    }
 
     match step.action {
       :remap(_) => fused.add(step)
@@ -194,7 +227,7 @@ fn fuse_tones(recipe: Recipe) -> Recipe {
 pub fn shorten(recipe: Recipe) -> Recipe {
   claim result.scan_size == recipe.scan_size and result.final_size == recipe.final_size
   claim is_equivalent(result.steps, recipe.steps, recipe.final_size)
-  claim result.steps.size <= recipe.steps.size
+  claim result.steps.size <= recipe.steps.size and does_no_more_work(result, recipe)
   claim is_cropped_first(result) and is_fused(result.steps)
 
   fuse_tones(crop_first(recipe))
@@ -204,4 +237,13 @@ pub fn shorten(recipe: Recipe) -> Recipe {
 pub proof fn no_pixel_changes(recipe: Recipe, scan: Grid) {
   require scan.size == recipe.scan_size
   claim grids.apply(shorten(recipe), scan).grid == grids.apply(recipe, scan).grid
+}
+
+// None of the counts that `compare` prints is ever higher for the shorter recipe.
+pub proof fn never_more_work(recipe: Recipe, scan: Grid) {
+  require scan.size == recipe.scan_size
+  claim every task: Task {
+    spent_on(grids.apply(shorten(recipe), scan).work, task)
+      <= spent_on(grids.apply(recipe, scan).work, task)
+  }
 }

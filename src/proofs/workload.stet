@@ -112,3 +112,95 @@ pub proof fn bounds_lose_nothing(mask: Mask, picture: Dimensions) {
     covers_none(tested_on(mask), whole)
   }
 }
+
+spec fn nth(i: Int, start: Int, length: Int, is_backward: Bool) -> Int {
+  if is_backward { start + length - 1 - i } else { start + i }
+}
+
+// A sum is the same wherever its terms start, and whichever way they run.
+proof fn sum_along(
+  f: fn(Int) -> Int,
+  g: fn(Int) -> Int,
+  start: Int,
+  length: Int,
+  is_backward: Bool,
+) {
+  decreases length
+  require length >= 0, every i in 0..length { f(i) == g(nth(i, start, length, is_backward)) }
+  claim range_list(0, length).sum(f) == range_list(start, start + length).sum(g)
+
+  if length > 0 {
+    sum_along(f, g, if is_backward { start + 1 } else { start }, length - 1, is_backward)
+    range_list_join(start, start + 1, start + length)
+  }
+}
+
+spec fn covered_in_column(mask: Mask, x: Int, top: Int, bottom: Int) -> Int {
+  range_list(top, bottom).sum(y => Int(is_covered(mask, x, y)))
+}
+
+// A view shows each pixel of its crop once, so a mask that's carried into it covers just as many.
+pub proof fn view_keeps_count(seen: Mask, behind: Mask, view: View) {
+  require every x: Int, y: Int {
+    if is_within(view.size(), x, y) {
+      is_covered(seen, x, y) == is_covered(behind, shown_at(view, x, y).0, shown_at(view, x, y).1)
+    }
+  }
+
+  claim covered_in(seen, view.size().rect()) == covered_in(behind, view.crop)
+
+  Rect { left, top, width, height } = view.crop
+  turn = view.orientation
+  if turn.swaps {
+    prove every y in 0..width {
+      covered_in_row(seen, y, 0, height)
+        == covered_in_column(behind, nth(y, left, width, turn.reverses_x), top, top + height)
+    } by {
+      column = nth(y, left, width, turn.reverses_x)
+      sum_along(
+        x => Int(is_covered(seen, x, y)),
+        row => Int(is_covered(behind, column, row)),
+        top,
+        height,
+        turn.reverses_y,
+      )
+    }
+
+    sum_along(
+      y => covered_in_row(seen, y, 0, height),
+      x => covered_in_column(behind, x, top, top + height),
+      left,
+      width,
+      turn.reverses_x,
+    )
+    sum_by_rows_or_columns(
+      range_list(top, top + height),
+      range_list(left, left + width),
+      (y, x) => Int(is_covered(behind, x, y)),
+      y => covered_in_row(behind, y, left, left + width),
+      x => covered_in_column(behind, x, top, top + height),
+    )
+  } else {
+    prove every y in 0..height {
+      covered_in_row(seen, y, 0, width)
+        == covered_in_row(behind, nth(y, top, height, turn.reverses_y), left, left + width)
+    } by {
+      row = nth(y, top, height, turn.reverses_y)
+      sum_along(
+        x => Int(is_covered(seen, x, y)),
+        x => Int(is_covered(behind, x, row)),
+        left,
+        width,
+        turn.reverses_x,
+      )
+    }
+
+    sum_along(
+      y => covered_in_row(seen, y, 0, width),
+      y => covered_in_row(behind, y, left, left + width),
+      top,
+      height,
+      turn.reverses_y,
+    )
+  }
+}
