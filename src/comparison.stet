@@ -11,11 +11,24 @@ pub fn Versions.new(take original: Recipe) -> Versions {
   Versions { shorter: optimizer.shorten(original), original }
 }
 
+// The original's lines that no step of the shorter recipe came from.
+fn Versions.left_out(self) -> List<Int> {
+  claim every line: Int {
+    result.has(line) == (is_named(@original, line) and not is_named(@shorter, line))
+  }
+
+  kept = Set.of(@shorter.steps.flat_map(step => step.lines))
+  @original.steps.flat_map(step => step.lines.filter(line => not kept.has(line)))
+}
+
+spec fn is_named(recipe: Recipe, line: Int) -> Bool {
+  any step in recipe.steps { step.lines.has(line) }
+}
+
 // The shorter recipe, under comments that say what became of the original.
 pub fn Versions.listing(self) -> Text {
   var text = "# Shortened from {@original.steps.size.with_noun("step", "steps")} to {@shorter.steps.size.with_commas()}.\n"
-  kept = Set.of(@shorter.steps.flat_map(step => step.lines))
-  left_out = @original.steps.flat_map(step => step.lines.filter(line => not kept.has(line)))
+  left_out = @left_out()
   if not left_out.is_empty() {
     text.add("# Left out, with no effect on the result: {printer.lines_text(left_out)}.\n")
   }

@@ -6,7 +6,8 @@ import ./geometry { Dimensions, Rect, View, is_within, shown_at }
 import ./masks { is_covered, is_trimmed }
 import ./color { Change, Pixel, composed, is_idle }
 import ./recipes {
-  Correction, Recipe, Step, changes_at, color_after, mixes_fed, origin, size_after,
+  Correction, Recipe, Step, changes_at, color_after, geometry_lines, mixes_fed, origin, size_after,
+  times_named,
 }
 import ./workload { Task, covered_in, covers_no_more, reach, view_keeps_count, work_of }
 
@@ -40,6 +41,14 @@ pub spec fn is_cropped_first(recipe: Recipe) -> Bool {
   }
 }
 
+// Says that `a` invents no line and repeats none, and that if it has a crop, turn or flip, that
+// names all the lines of `b`'s geometry and no others.
+pub spec fn names_lines_of(a: [Step], b: [Step]) -> Bool {
+  (every line: Int { times_named(a, line) <= times_named(b, line) }) and every step in a {
+    if step.action is :remap(_) { step.lines == geometry_lines(b) }
+  }
+}
+
 // A correction whose mask is in the scan's coordinates, where no crop or turn can disturb it.
 data Pinned { correction: Correction, lines: List<Int> }
 
@@ -53,12 +62,16 @@ spec fn pinned_at(pinned: [Pinned], place: (Int, Int)) -> [Change] {
   }
 }
 
+spec fn times_pinned(pinned: [Pinned], line: Int) -> Int {
+  pinned.sum(each => each.lines.count_of(line))
+}
+
 // Makes one step of all the crops, turns and flips, and puts it first, so that no correction is
 // spent on pixels that would be cut off. A correction that touches only those is left out.
 fn crop_first(recipe: Recipe) -> Recipe {
   claim has_same_coverage(result, recipe)
   claim result.steps.size <= recipe.steps.size and does_no_more_work(result, recipe)
-  claim is_cropped_first(result)
+  claim is_cropped_first(result) and names_lines_of(result.steps, recipe.steps)
 
   scan_size = recipe.scan_size
   var view = View.whole(scan_size), view_lines = List<Int>(), pinned = List<Pinned>()
@@ -75,6 +88,12 @@ fn crop_first(recipe: Recipe) -> Recipe {
     invariant every task: Task {
       view_work(task, view, scan_size) + pinned_work(task, pinned, view.crop)
         <= work_of(task, scan_size, recipe.steps[..at])
+    }
+
+    invariant view_lines == geometry_lines(recipe.steps[..at])
+    invariant every line: Int {
+      view_lines.count_of(line) + times_pinned(pinned, line)
+        == times_named(recipe.steps[..at], line)
     }
 
     match step.action {
@@ -106,6 +125,15 @@ fn crop_first(recipe: Recipe) -> Recipe {
     invariant every task: Task {
       work_of(task, scan_size, moved.steps)
         <= view_work(task, view, scan_size) + pinned_work(task, pinned[..at], view.crop)
+    }
+
+    invariant every placed in moved.steps {
+      if placed.action is :remap(_) { placed.lines == geometry_lines(recipe.steps) }
+    }
+
+    invariant every line: Int {
+      times_named(moved.steps, line) + times_pinned(pinned[at..], line)
+        <= times_named(recipe.steps, line)
     }
 
     mask = each.correction.mask.after(view).trimmed(view.size())
@@ -179,6 +207,14 @@ fn add_fused(edit recipe: Recipe, correction: Correction, lines: [Int]) {
         + covered_in(reach(task, correction), recipe.final_size.rect())
   }
 
+  claim every line: Int {
+    times_named(recipe.steps, line) <= times_named(old recipe.steps, line) + lines.count_of(line)
+  }
+
+  claim every step in recipe.steps {
+    if step.action is :remap(_) { (old recipe.steps).has(step) }
+  }
+
   var change = correction.change, all_lines = List<Int>()
   if recipe.steps.last()?.action is some(:correct(last)) and can_fuse(last, correction) {
     change = composed(last.change, change)
@@ -197,6 +233,13 @@ fn fuse_tones(recipe: Recipe) -> Recipe {
   claim is_equivalent(result.steps, recipe.steps, recipe.final_size)
   claim result.steps.size <= recipe.steps.size and does_no_more_work(result, recipe)
   claim is_cropped_first(result) and is_fused(result.steps)
+  claim every line: Int {
+    times_named(result.steps, line) <= times_named(recipe.steps, line)
+  }
+
+  claim every step in result.steps {
+    if step.action is :remap(_) { recipe.steps.has(step) }
+  }
 
   prove every at in 1..=recipe.steps.size {
     size_after(recipe.scan_size, recipe.steps[..at])
@@ -215,6 +258,14 @@ fn fuse_tones(recipe: Recipe) -> Recipe {
         <= work_of(task, recipe.scan_size, recipe.steps[..at])
     }
 
+    invariant every line: Int {
+      times_named(fused.steps, line) <= times_named(recipe.steps[..at], line)
+    }
+
+    invariant every kept in fused.steps {
+      if kept.action is :remap(_) { recipe.steps.has(kept) }
+    }
+
     match step.action {
       :remap(_) => fused.add(step)
       :correct(correction) => add_fused(edit fused, correction, step.lines)
@@ -229,6 +280,7 @@ pub fn shorten(recipe: Recipe) -> Recipe {
   claim is_equivalent(result.steps, recipe.steps, recipe.final_size)
   claim result.steps.size <= recipe.steps.size and does_no_more_work(result, recipe)
   claim is_cropped_first(result) and is_fused(result.steps)
+  claim names_lines_of(result.steps, recipe.steps)
 
   fuse_tones(crop_first(recipe))
 }

@@ -69,6 +69,18 @@ pub spec fn mixes_fed(changes: [Change], color: Pixel) -> [(Mix, Pixel)] {
     + if last is :mix(mix) { [(mix, color_after(earlier, color))] } else { [] }
 }
 
+// How many times the steps say that they came from a line.
+pub spec fn times_named(steps: [Step], line: Int) -> Int {
+  steps.sum(step => step.lines.count_of(line))
+}
+
+// The lines that the crops, turns and flips came from, in order.
+pub spec fn geometry_lines(steps: [Step]) -> [Int] {
+  last = steps.last() else return []
+  earlier = geometry_lines(steps[..steps.size - 1])
+  if last.action is :remap(_) { earlier + last.lines } else { earlier }
+}
+
 pub fn Recipe.new(scan_size: Dimensions) -> Recipe {
   Recipe { scan_size, steps: [], final_size: scan_size }
 }
@@ -92,6 +104,7 @@ pub fn Recipe.add(edit self, take step: Step) {
 pub fn Recipe.remove_correction(edit self) -> List<Int> {
   require @steps.last() is some(last) and last.action is :correct(_)
   claim @steps == (old @steps)[..(old @steps).size - 1]
+  claim result == (old @steps)[@steps.size].lines
   claim @scan_size == old @scan_size and @final_size == old @final_size
 
   step = @steps.pop() else panic("there's a last step")
