@@ -70,6 +70,8 @@ fn grid_of(levels: [u8], size: Dimensions, channels: Int) -> Grid {
 }
 
 pub fn decode(bytes: [u8]) -> Grid {
+  claim never panics
+
   var reader = Reader { rest: bytes }
   magic = reader.word()
   format = Format.all.first_where(known => known.magic.bytes == magic) else fail Damage.not_netpbm

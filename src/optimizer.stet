@@ -276,6 +276,8 @@ fn fuse_tones(recipe: Recipe) -> Recipe {
 }
 
 pub fn shorten(recipe: Recipe) -> Recipe {
+  claim never panics
+  claim terminates
   claim result.scan_size == recipe.scan_size and result.final_size == recipe.final_size
   claim is_equivalent(result.steps, recipe.steps, recipe.final_size)
   claim result.steps.size <= recipe.steps.size and does_no_more_work(result, recipe)

@@ -14,6 +14,7 @@ pub data Misfit { line: Int, message: Text }
 
 // The words of a line, and how many of them have been read.
 type Line { number: Int, words: List<Text>, at: Size = 0 }
+  claim @words.size > 0 and every word in @words { word.size > 0 }
 
 // Leaves out comments and blank lines.
 fn lines_of(text: Str) -> Deque<Line> {
@@ -266,6 +267,9 @@ fn Line.check_size(edit self, picture: Dimensions) {
 }
 
 pub fn parse(text: Str, scan_size: Dimensions) -> Recipe {
+  claim never panics
+  claim if succeeds { result.scan_size == scan_size }
+
   var (lines, catalog) = split_tables(lines_of(text))
   var recipe = Recipe(scan_size)
   for edit line in lines {
