@@ -1,0 +1,159 @@
+"""Reads and applies a recipe slowly, from README.md's words alone. It's for model.py.
+
+It shares nothing with the program, so it sees a slip that the printer and the parser both make.
+It only has to read recipes that are right.
+"""
+import functools
+import math
+from collections import namedtuple
+from fractions import Fraction
+
+CHANNELS = ["red", "green", "blue"]
+
+# Geometry has a `move`, which takes rows to rows. A correction has a `change` and maybe a `mask`.
+Step = namedtuple("Step", "line words move change mask", defaults=[None, None, None])
+Mask = namedtuple("Mask", "side outline left top width height")
+
+
+def level(exact):
+    return max(0, min(255, math.floor(exact + Fraction(1, 2))))
+
+
+def columns(rows):
+    return [list(column) for column in zip(*rows)]
+
+
+TURNS = {
+    "turn right": lambda rows: columns(rows[::-1]),
+    "turn left": lambda rows: columns(rows)[::-1],
+    "turn half": lambda rows: [row[::-1] for row in rows[::-1]],
+    "flip horizontal": lambda rows: [row[::-1] for row in rows],
+    "flip vertical": lambda rows: rows[::-1],
+    "flip diagonal": columns,
+    "flip antidiagonal": lambda rows: columns(rows[::-1])[::-1],
+}
+
+
+def read_crop(words):
+    left, top, width, height = map(int, words[1:5])
+
+    def crop(rows):
+        assert 0 <= left <= len(rows[0]) - width and 0 <= top <= len(rows) - height, words
+        return [row[left:left + width] for row in rows[top:top + height]]
+
+    if len(words) == 5:
+        return crop
+    assert words[5] == "then", words
+    return lambda rows: TURNS[" ".join(words[6:])](crop(rows))
+
+
+def along_curve(v, knots):
+    for (x0, y0), (x1, y1) in zip(knots, knots[1:]):
+        if x0 <= v <= x1:
+            return y0 + Fraction((v - x0) * (y1 - y0), x1 - x0)
+    return knots[0][1] if v < knots[0][0] else knots[-1][1]
+
+
+FORMULAS = {
+    "brightness": lambda v, n: v + n,
+    "gain": lambda v, f: v * f,
+    "contrast": lambda v, f: (v - 128) * f + 128,
+    "gamma": lambda v, g: 255 * (v / 255) ** float(1 / g),
+    "levels": lambda v, black, white: (v - black) * 255 / (white - black),
+    "invert": lambda v: 255 - v,
+}
+
+
+def read_tone(name, *values):
+    """Returns what a tone change does to a level."""
+    if name == "curve":
+        knots = [tuple(map(int, value.split(":"))) for value in values]
+        return lambda v: level(along_curve(v, knots))
+    numbers = [Fraction(value) for value in values]
+    return lambda v: level(FORMULAS[name](v, *numbers))
+
+
+def read_change(words, tables):
+    """Returns what a tone change or a mix does to a pixel."""
+    if words == ["grayscale"]:
+        words = ["mix"] + ["0.299", "0.587", "0.114"] * 3
+
+    if words[0] == "mix":
+        assert len(words) == 10, words
+        weights = [Fraction(word) for word in words[1:]]
+        return lambda pixel: tuple(
+            level(sum(w * v for w, v in zip(weights[at:], pixel))) for at in (0, 3, 6)
+        )
+
+    if words[0] == "lookup":
+        red, green, blue = [tables[name] for name in words[1:] * (3 if len(words) == 2 else 1)]
+        return lambda pixel: (red[pixel[0]], green[pixel[1]], blue[pixel[2]])
+
+    only = CHANNELS.index(words[-1]) if "on" in words else None
+    tone = functools.lru_cache(None)(read_tone(*(words if only is None else words[:-2])))
+    return lambda pixel: tuple(tone(v) if only in (None, at) else v for at, v in enumerate(pixel))
+
+
+def read_step(line, words, tables):
+    if words[0] == "crop":
+        return Step(line, words, move=read_crop(words))
+    if words[0] in ("turn", "flip"):
+        return Step(line, words, move=TURNS[" ".join(words)])
+
+    mask = None
+    if "inside" in words or "outside" in words:
+        words, mask = words[:-6], Mask(*words[-6:-4], *map(int, words[-4:]))
+    return Step(line, words, change=read_change(words, tables), mask=mask)
+
+
+def read_run(word):
+    if "*" in word:
+        value, times = map(int, word.split("*"))
+        return [value] * times
+    if ".." in word:
+        first, last = map(int, word.split(".."))
+        return range(first, last + 1) if first <= last else range(first, last - 1, -1)
+    return [int(word)]
+
+
+def read_recipe(text):
+    """Returns the size that the recipe names, if it does, and its steps."""
+    size, lines, tables = None, [], {}
+    for line, content in enumerate(text.split("\n"), 1):
+        words = content.partition("#")[0].split()
+        if not words:
+            continue
+        if words[0] == "size":
+            size = tuple(map(int, words[1:]))
+        elif words[0] == "table":
+            assert words[1] not in tables, words
+            table = tables[words[1]] = [v for word in words[2:] for v in read_run(word)]
+        elif words[0][0].isdigit():
+            table.extend(v for word in words for v in read_run(word))
+        else:
+            lines.append((line, words))
+
+    assert all(len(table) == 256 for table in tables.values())
+    return size, [read_step(line, words, tables) for line, words in lines]
+
+
+def covers(mask, x, y):
+    if mask is None:
+        return True
+    across = Fraction(2 * (x - mask.left) + 1, mask.width) - 1
+    down = Fraction(2 * (y - mask.top) + 1, mask.height) - 1
+    reach = {"rect": max(abs(across), abs(down)), "ellipse": across**2 + down**2}[mask.outline]
+    return (reach <= 1) == (mask.side == "inside")
+
+
+def apply(steps, rows):
+    for step in steps:
+        if step.move:
+            rows = step.move(rows)
+        else:
+            rows = [
+                [step.change(old) if covers(step.mask, x, y) else old for x, old in enumerate(row)]
+                for y, row in enumerate(rows)
+            ]
+
+    return rows
