@@ -46,6 +46,26 @@ test "a recipe and its shorter version both read back" (
   expect reads_as(print(shorten(recipe)), shorten(recipe))
 }
 
+test "a shorter recipe reads back, with any numbers at all" (
+  scan_size: Dimensions,
+  actions: List<Action>,
+) {
+  var recipe = Recipe(scan_size)
+  for at, wanted in actions.first_items(12) {
+    action: Action = match wanted {
+      :remap(view) => {
+        picture = recipe.final_size
+        :remap(View { ..view, crop: view.crop.clipped(picture) else picture.rect() })
+      }
+      :correct(_) => wanted
+    }
+
+    recipe.add(Step { action, lines: [at + 1] })
+  }
+
+  expect reads_as(print(shorten(recipe)), shorten(recipe))
+}
+
 test "any tables read back, and fit the page" (tables: Tables) {
   var recipe = Recipe(size)
   recipe.add(Step {

@@ -3,6 +3,7 @@
 
 It covers what the proofs leave out: the text that's read and printed, and the files.
 """
+import math
 import os
 import random
 import subprocess
@@ -10,6 +11,7 @@ import subprocess
 from reference import CHANNELS, TURNS, apply, read_recipe
 
 rng = random.Random(1)
+MAX_SIDE = 1_000_000_000
 
 
 def decimal(low, high):
@@ -30,10 +32,56 @@ def random_tone():
     ])
 
 
-def random_change():
-    if rng.random() < 0.2:
+FACTORS = "-1000 -999.9999 -1.5 -1 -0.5 -0.0001 0 0.0001 0.4999 0.5 1 +1.50 999.9999 1000".split()
+
+HARSH_TONES = [
+    *(f"{name} {factor}" for name in ("gain", "contrast") for factor in FACTORS),
+    *(f"gamma {factor}" for factor in FACTORS if float(factor) > 0),
+    *(f"brightness {shift}" for shift in (-255, -254, -1, 0, 1, 254, 255)),
+    *(f"levels {ends}" for ends in ("0 1", "0 2", "0 255", "1 255", "127 129", "254 255")),
+    *(f"curve {knots}" for knots in ("0:255 1:0", "254:0 255:255", "0:1 254:0", "7:9 9:0 11:255")),
+    "curve " + " ".join(f"{v}:{v * 97 % 256}" for v in range(256)),
+]
+
+# Large weights nearly always clip, unless they cancel.
+HARSH_WEIGHTS = [
+    "1000 -1000 0.5", "-1000 1 1000", "-999.9999 1000 0", "1000 1000 1000", "-1000 -1000 -1000",
+    "0.5 0 0", "0 0 0", "0.0001 0.4999 0.5", "-0.5 -0.5 2",
+]
+
+TABLES = {
+    "same": "0..255",
+    "steps": "0*100 # black\n 7..1 8 9..9\n\n255*147",
+    "noise": " ".join(str(rng.randrange(256)) for _ in range(256)),
+    "t1": "255..0",
+}
+
+
+def random_change(is_harsh):
+    kind = rng.random()
+    if kind < 0.2:
+        if is_harsh:
+            return "mix " + "  ".join(rng.choices(HARSH_WEIGHTS, k=3))
         return "mix " + " ".join(decimal(-0.3, 0.9) for _ in range(9))
-    return random_tone() + rng.choice(["", "", ""] + [f" on {name}" for name in CHANNELS])
+    if kind < 0.23:
+        return "grayscale"
+    if kind < 0.3:
+        return "lookup " + " ".join(rng.choices(list(TABLES), k=rng.choice([1, 3])))
+
+    tone = random_tone()
+    if is_harsh:
+        tone = rng.choice([rng.choice(HARSH_TONES), f"contrast {decimal(-3, 0)}"])
+    return tone + rng.choice(["", "", ""] + [f" on {name}" for name in CHANNELS])
+
+
+def huge_frame():
+    """Returns a frame near the limits, whose ellipse usually has its edge on the picture."""
+    width, height = (rng.choice([MAX_SIDE, rng.randint(MAX_SIDE // 2, MAX_SIDE)]) for _ in "wh")
+    angle = rng.choice([rng.uniform(0, math.tau), rng.randrange(4) * math.tau / 4])
+    left = round(-width * (1 + math.cos(angle)) / 2) + rng.randint(0, 6)
+    top = round(-height * (1 + math.sin(angle)) / 2) + rng.randint(0, 6)
+    far = rng.choice([-MAX_SIDE, MAX_SIDE])
+    return *rng.choice([(left, top)] * 4 + [(far, top), (left, far)]), width, height
 
 
 def random_mask():
@@ -43,12 +91,15 @@ def random_mask():
     side, outline = rng.choice(["inside", "outside"]), rng.choice(["rect", "ellipse"])
     left, top = rng.randint(-4, 8), rng.randint(-4, 8)
     width, height = rng.randint(1, 14), rng.randint(1, 14)
+    if rng.random() < 0.2:
+        left, top, width, height = huge_frame()
     return f" {side} {outline} {left} {top} {width} {height}"
 
 
 def random_recipe(width, height):
-    lines, mask = [], random_mask()
-    for _ in range(rng.randint(0, 20)):
+    """A harsh recipe is short, since a few harsh steps leave nothing but black and white."""
+    lines, mask, is_harsh = [], random_mask(), rng.random() < 0.4
+    for _ in range(rng.randint(0, 5 if is_harsh else 20)):
         kind = rng.random()
         if kind < 0.2:
             lines.append(rng.choice(list(TURNS)))
@@ -56,15 +107,18 @@ def random_recipe(width, height):
             left, top = rng.randint(0, width // 3), rng.randint(0, height // 3)
             width = max(1, width - left - rng.randint(0, 2))
             height = max(1, height - top - rng.randint(0, 2))
-            lines.append(f"crop {left} {top} {width} {height}")
+            then = rng.choice(["", f" then {rng.choice(list(TURNS))}"])
+            lines.append(f"crop {left} {top} {width} {height}{then}")
         else:
             if rng.random() < 0.6:
                 mask = random_mask()
-            lines.append(random_change() + mask)
+            lines.append(random_change(is_harsh) + mask)
 
         if lines[-1].endswith(("left", "right", "diagonal")):
             width, height = height, width
 
+    for name, levels in TABLES.items():
+        lines.insert(rng.randint(0, len(lines)), f"table {name} {levels}")
     return "\n".join(lines)
 
 
@@ -105,11 +159,24 @@ def check(recipe, scan):
     assert b"both recipes make the same" in fuse("compare", "long", "scan")
 
 
-for _ in range(300):
-    size = rng.randint(1, 14), rng.randint(1, 14)
-    recipe = random_recipe(*size)
+def cases():
+    every_level = [[(v, 255 - v, v * 37 % 256) for v in range(256)]]
+    for tone in HARSH_TONES:
+        yield tone, every_level
+        yield f"{tone}\ninvert on green", every_level
+
+    near_grays = [[(v, v ^ 1, v) for v in range(256)], [(v, v, v) for v in range(256)]]
+    for weights in HARSH_WEIGHTS:
+        yield f"mix {weights}  0 1 0  {weights}", near_grays
+
+    for _ in range(600):
+        size = rng.randint(1, 14), rng.randint(1, 14)
+        yield random_recipe(*size), random_scan(*size)
+
+
+for recipe, scan in cases():
     try:
-        check(recipe, random_scan(*size))
+        check(recipe, scan)
     except Exception:
-        print(f"This recipe failed on a scan of {size}:\n{recipe}")
+        print(f"This recipe failed on a scan of {len(scan[0])} x {len(scan)}:\n{recipe}")
         raise
