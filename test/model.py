@@ -6,9 +6,10 @@ It covers what the proofs leave out: the text that's read and printed, and the f
 import math
 import os
 import random
+import re
 import subprocess
 
-from reference import CHANNELS, TURNS, apply, read_recipe
+from reference import CHANNELS, TURNS, apply, read_recipe, work
 
 rng = random.Random(1)
 MAX_SIDE = 1_000_000_000
@@ -142,6 +143,20 @@ def fuse(*arguments):
     return subprocess.check_output([os.environ["PROGRAM"], *map(str, arguments)])
 
 
+def saving(long, short):
+    return f"{(long - short) * 100 // long}%" if long else "-"
+
+
+def check_table(table, long, short):
+    """Checks the rows that `compare` prints against the model's counts for both versions."""
+    rows = [re.split(r"  +", row.strip()) for row in table.split("\n")[1:7]]
+    assert rows == [
+        [title, f"{count:,}", f"{short[title]:,}", saving(count, short[title])]
+        for title, count in long.items()
+    ]
+    assert all(short[title] <= long[title] for title in long)
+
+
 def check(recipe, scan):
     size = len(scan[0]), len(scan)
     save("scan", ppm(scan))
@@ -156,7 +171,33 @@ def check(recipe, scan):
     assert apply(shorter, scan) == expected
     assert fuse("apply", "long", "scan") == ppm(expected)
     assert fuse("apply", "short", "scan") == ppm(expected)
-    assert b"both recipes make the same" in fuse("compare", "long", "scan")
+
+    heading = f"scan: both recipes make the same {len(expected[0])} x {len(expected)} pixels\n"
+    printed, table = fuse("compare", "long", "scan").decode().split(f"\n{heading}")
+    assert printed == listing
+    check_table(table, work(original, *size), work(shorter, *size))
+
+
+def check_album():
+    """Each size's recipe is printed once, each scan is counted by its own, and the total adds up."""
+    recipe, sizes = random_recipe(9, 9), rng.choices([(9, 9), (9, 40), (40, 9), (31, 37)], k=5)
+    save("long", recipe.encode())
+    for at, size in enumerate(sizes):
+        save(f"scan{at}", ppm(random_scan(*size)))
+
+    output = fuse("compare", "long", *(f"scan{at}" for at in range(5))).decode()
+    listings = {size: fuse("shorten", "long", *size).decode() for size in sizes}
+    assert all(output.count(listing) == 1 for listing in listings.values()), recipe
+
+    longs = [work(read_recipe(recipe)[1], *size) for size in sizes]
+    shorts = [work(read_recipe(listings[size])[1], *size) for size in sizes]
+    for counts in longs, shorts:
+        counts.append({title: sum(each[title] for each in counts) for title in counts[0]})
+
+    tables = re.split(r"(?m)^(?:scan\d: .*|Total for 5 of 5 scans)\n", output)[1:]
+    assert len(tables) == 6, recipe
+    for table, long, short in zip(tables, longs, shorts):
+        check_table(table, long, short)
 
 
 def cases():
@@ -180,3 +221,6 @@ for recipe, scan in cases():
     except Exception:
         print(f"This recipe failed on a scan of {len(scan[0])} x {len(scan)}:\n{recipe}")
         raise
+
+for _ in range(10):
+    check_album()

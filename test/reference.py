@@ -157,3 +157,27 @@ def apply(steps, rows):
             ]
 
     return rows
+
+
+def is_tested(mask, x, y):
+    """An `inside` mask is only tested within its frame."""
+    if mask is None:
+        return False
+    return mask.side == "outside" or covers(mask._replace(outline="rect"), x, y)
+
+
+def work(steps, width, height):
+    """Counts the work as NOTES.md defines it, under the titles that `compare` prints."""
+    counts = dict.fromkeys(["pixels moved", "pixels toned", "pixels mixed", "mask tests"], 0)
+    for step in steps:
+        if step.move:
+            rows = step.move([[None] * width] * height)
+            width, height = len(rows[0]), len(rows)
+            counts["pixels moved"] += width * height
+        else:
+            places = [(x, y) for x in range(width) for y in range(height)]
+            title = "pixels mixed" if step.words[0] in ("mix", "grayscale") else "pixels toned"
+            counts[title] += sum(covers(step.mask, *place) for place in places)
+            counts["mask tests"] += sum(is_tested(step.mask, *place) for place in places)
+
+    return {"steps": len(steps), **counts, "all work": sum(counts.values())}
