@@ -9,7 +9,7 @@ import random
 import re
 import subprocess
 
-from reference import CHANNELS, TURNS, apply, read_recipe, work
+from reference import CHANNELS, TURNS, apply, footprints, read_recipe, work
 
 rng = random.Random(1)
 MAX_SIDE = 1_000_000_000
@@ -157,6 +157,53 @@ def check_table(table, long, short):
     assert all(short[title] <= long[title] for title in long)
 
 
+def read_lines(note):
+    """Reads "line 4" or "lines 2-5, 9"."""
+    noun, spans = note.split(" ", 1)
+    ends = [list(map(int, span.split("-"))) for span in spans.split(", ")]
+    lines = [line for span in ends for line in range(span[0], span[-1] + 1)]
+    assert noun == ("line" if len(lines) == 1 else "lines") and lines == sorted(lines)
+    return lines
+
+
+def as_values(words):
+    return [float(word) if re.fullmatch(r"[-+.\d]+", word) else word for word in words]
+
+
+def check_notes(listing, original, shorter, scan):
+    """Checks what the printed comments say became of each of the original's lines."""
+    text, size = listing.split("\n"), (len(scan[0]), len(scan))
+    steps = f"{len(original)} step{'' if len(original) == 1 else 's'}"
+    assert text[0] == f"# Shortened from {steps} to {len(shorter)}."
+
+    note = re.fullmatch(r"# Left out, with no effect on the result: (.*)\.", text[1])
+    left_out = read_lines(note[1]) if note else []
+    sources = [read_lines(text[step.line - 1].split("# ")[1]) for step in shorter]
+    by_line = {step.line: step for step in original}
+    assert sorted(sum(sources, left_out)) == list(by_line)
+
+    rest = [step for step in original if step.move or step.line not in left_out]
+    assert apply(rest, scan) == apply(original, scan)
+
+    before, after = footprints(original, *size), footprints(shorter, *size)
+    for step, lines in zip(shorter, sources):
+        if step.move:
+            assert step is shorter[0] and lines == [each.line for each in original if each.move]
+            continue
+
+        assert after[step.line] and all(before[line] == after[step.line] for line in lines)
+        if len(lines) > 1:
+            assert step.words[0] == "lookup"
+        elif by_line[lines[0]].words[0] not in ("lookup", "grayscale"):
+            assert as_values(step.words) == as_values(by_line[lines[0]].words)
+
+        for pixel in scan[0]:
+            expected = pixel
+            for line in lines:
+                expected = by_line[line].change(expected)
+            assert step.change(pixel) == expected
+
+
 def check(recipe, scan):
     size = len(scan[0]), len(scan)
     save("scan", ppm(scan))
@@ -171,6 +218,7 @@ def check(recipe, scan):
     assert apply(shorter, scan) == expected
     assert fuse("apply", "long", "scan") == ppm(expected)
     assert fuse("apply", "short", "scan") == ppm(expected)
+    check_notes(listing, original, shorter, scan)
 
     heading = f"scan: both recipes make the same {len(expected[0])} x {len(expected)} pixels\n"
     printed, table = fuse("compare", "long", "scan").decode().split(f"\n{heading}")

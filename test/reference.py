@@ -181,3 +181,19 @@ def work(steps, width, height):
             counts["mask tests"] += sum(is_tested(step.mask, *place) for place in places)
 
     return {"steps": len(steps), **counts, "all work": sum(counts.values())}
+
+
+def footprints(steps, width, height):
+    """For each correction's line, the pixels of the scan that it touches and that are kept."""
+    rows, touched = [[(x, y) for x in range(width)] for y in range(height)], {}
+    for step in steps:
+        if step.move:
+            rows = step.move(rows)
+        else:
+            touched[step.line] = {
+                place for y, row in enumerate(rows) for x, place in enumerate(row)
+                if covers(step.mask, x, y)
+            }
+
+    kept = {place for row in rows for place in row}
+    return {line: places & kept for line, places in touched.items()}
