@@ -11,28 +11,32 @@ pub fn Versions.new(take original: Recipe) -> Versions {
   Versions { shorter: optimizer.shorten(original), original }
 }
 
-// The original's lines that no step of the shorter recipe came from.
-fn Versions.left_out(self) -> List<Int> {
+// The lines of the original's geometry, or of its corrections, that no shorter step came from.
+fn Versions.left_out(self, is_geometry: Bool) -> List<Int> {
   claim every line: Int {
-    result.has(line) == (is_named(@original, line) and not is_named(@shorter, line))
+    result.has(line)
+      == ((any step in @original.steps {
+        (step.action is :remap(_)) == is_geometry and step.lines.has(line)
+      }) and every step in @shorter.steps { not step.lines.has(line) })
   }
 
   kept = Set.of(@shorter.steps.flat_map(step => step.lines))
-  @original.steps.flat_map(step => step.lines.filter(line => not kept.has(line)))
+  @original.steps.flat_map(step => step.lines.filter(line => {
+    (step.action is :remap(_)) == is_geometry and not kept.has(line)
+  }))
 }
 
-spec fn is_named(recipe: Recipe, line: Int) -> Bool {
-  any step in recipe.steps { step.lines.has(line) }
+fn note(reason: Str, lines: [Int]) -> Text {
+  if lines.is_empty() { "" } else { "# Left out, {reason}: {printer.lines_text(lines)}.\n" }
 }
 
 // The shorter recipe, under comments that say what became of the original.
 pub fn Versions.listing(self) -> Text {
   var text = "# Shortened from {@original.steps.size.with_noun("step", "steps")} to {@shorter.steps.size.with_commas()}.\n"
-  left_out = @left_out()
-  if not left_out.is_empty() {
-    text.add("# Left out, with no effect on the result: {printer.lines_text(left_out)}.\n")
-  }
+  text.add(note("with no effect on the result", @left_out(is_geometry: false)))
 
+  // Geometry that cancels may still have had an effect, on the masks that were drawn in between.
+  text.add(note("as geometry that cancels once any masks are moved", @left_out(is_geometry: true)))
   text + printer.print(@shorter)
 }
 

@@ -36,7 +36,7 @@ test "the corrections that are said to be left out can be deleted from the origi
   seed: u8,
 ) {
   versions = Versions(recipe_of(Dimensions { width, height }, choices))
-  left_out = versions.left_out()
+  left_out = versions.left_out(is_geometry: false)
   expect left_out.is_sorted()
   expect made_by(versions.original, seed, step => not left_out.has(step.lines[0]))
     == made_by(versions.original, seed, _ => true)

@@ -100,6 +100,22 @@ test "steps that have no effect are named" with scenarios {
   })
 }
 
+test "flips that cancel, but that placed a mask, aren't said to have no effect" with scenarios {
+  with_tool(() => {
+    write_file(
+      "flips",
+      "flip horizontal\ninvert inside rect 0 0 1 1\nflip horizontal\ngain 1 on red",
+    )
+    expect run_command("shorten flips 3 2").stdout.lines() == [
+      "# Shortened from 4 steps to 1.",
+      "# Left out, with no effect on the result: line 4.",
+      "# Left out, as geometry that cancels once any masks are moved: lines 1, 3.",
+      "size 3 2",
+      "invert inside rect 2 0 1 1                              # line 2",
+    ]
+  })
+}
+
 test "a wrong recipe or scan is refused with a reason" with scenarios {
   with_tool(() => {
     write_file("typo", "invert\nturn up")

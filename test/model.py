@@ -166,6 +166,11 @@ def read_lines(note):
     return lines
 
 
+def left_out(listing, reason):
+    note = re.search(rf"(?m)^# Left out, {reason}: (.*)\.$", listing)
+    return read_lines(note[1]) if note else []
+
+
 def as_values(words):
     return [float(word) if re.fullmatch(r"[-+.\d]+", word) else word for word in words]
 
@@ -176,13 +181,14 @@ def check_notes(listing, original, shorter, scan):
     steps = f"{len(original)} step{'' if len(original) == 1 else 's'}"
     assert text[0] == f"# Shortened from {steps} to {len(shorter)}."
 
-    note = re.fullmatch(r"# Left out, with no effect on the result: (.*)\.", text[1])
-    left_out = read_lines(note[1]) if note else []
+    idle = left_out(listing, "with no effect on the result")
+    canceled = left_out(listing, "as geometry that cancels once any masks are moved")
     sources = [read_lines(text[step.line - 1].split("# ")[1]) for step in shorter]
     by_line = {step.line: step for step in original}
-    assert sorted(sum(sources, left_out)) == list(by_line)
+    assert sorted(sum(sources, idle + canceled)) == list(by_line)
+    assert canceled in ([], [step.line for step in original if step.move])
 
-    rest = [step for step in original if step.move or step.line not in left_out]
+    rest = [step for step in original if step.line not in idle]
     assert apply(rest, scan) == apply(original, scan)
 
     before, after = footprints(original, *size), footprints(shorter, *size)
