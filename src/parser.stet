@@ -16,10 +16,12 @@ pub data Misfit { line: Int, message: Text }
 type Line { number: Int, words: List<Text>, at: Size = 0 }
   claim @words.size > 0 and every word in @words { word.size > 0 }
 
-// Leaves out comments and blank lines.
+// Leaves out comments and blank lines. A lone CR ends a line too, or a comment would run on past it
+// and swallow the steps below.
 fn lines_of(text: Str) -> Deque<Line> {
   var lines = Deque<Line>()
-  for index, line in text.trim_prefix("\u{feff}").lines() {
+  plain = text.trim_prefix("\u{feff}").replace("\r\n", "\n").replace("\r", "\n")
+  for index, line in plain.lines() {
     words = line.cut('#').0.words().map(word => Text(word))
     if not words.is_empty() { lines.push_back(Line { number: index + 1, words }) }
   }

@@ -15,6 +15,11 @@ test "comments, blank lines and Windows' marks are passed over, but counted" {
   expect actions("") == []
 }
 
+test "a comment ends at an old Mac's line ending too" {
+  recipe = parse("# An album\rinvert\r\rturn left # sideways\r", size)
+  expect recipe.steps.map(step => step.lines) == [[2], [4]]
+}
+
 test "geometry is measured on the picture that the steps above have left" {
   expect actions("turn right\ncrop 1 2 5 6 then flip diagonal\nflip vertical") == [
     :remap(View { crop: size.rect(), orientation: :turn_right }),
