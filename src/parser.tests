@@ -118,6 +118,10 @@ test "a table has one name and 256 levels" {
     == "2: expected a level from 0 to 255, or a run such as 7*3 or 7..9, but found '256'"
   expect mistake_in("table a 0*256\ntable a 1*256")
     == "2: expected a name that no other table has, but found 'a'"
+  expect parse(
+    "table a 0..255 {each("0*0", "0*257", "0*", "1..", "..1", "1..2..3")}",
+    size,
+  ) fails Mistake { line: 1, .. }
   expect mistake_in("lookup b") == "1: expected the name of a table, but found 'b'"
   expect mistake_in("table a 0*256\nlookup a a")
     == "2: expected the name of a table, but the line ends"

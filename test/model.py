@@ -124,14 +124,33 @@ def random_recipe(width, height):
 
 
 def random_scan(width, height):
-    return [
+    rows = [
         [tuple(rng.randrange(256) for _ in CHANNELS) for _ in range(width)] for _ in range(height)
     ]
+    return rows if rng.random() < 0.8 else [[(red, red, red) for red, _, _ in row] for row in rows]
 
 
 def ppm(rows):
     header = f"P6\n{len(rows[0])} {len(rows)}\n255\n".encode()
     return header + bytes(v for row in rows for pixel in row for v in pixel)
+
+
+def any_netpbm(rows):
+    """Writes the rows in any of the four formats that can hold them, with any spacing."""
+    is_gray = all(len(set(pixel)) == 1 for row in rows for pixel in row)
+    levels = [v for row in rows for pixel in row for v in (pixel[:1] if is_gray else pixel)]
+    is_plain = rng.random() < 0.5
+    magic = f"P{(2 if is_gray else 3) + (0 if is_plain else 3)}"
+    words = [len(rows[0]), len(rows), 255] + (levels if is_plain else [])
+    gaps = [" ", "\n", "\r\n", " \t", " # 12 34\n"]
+    text = magic + "".join(f"{rng.choice(gaps)}{word}" for word in words) + "\n"
+    return text.encode() + (b"" if is_plain else bytes(levels))
+
+
+def check_plain(text, rows):
+    words = ["P3", len(rows[0]), len(rows), 255, *(v for row in rows for px in row for v in px)]
+    assert text.split() == list(map(str, words))
+    assert all(len(line) <= 70 for line in text.split("\n"))
 
 
 def save(name, contents):
@@ -212,7 +231,8 @@ def check_notes(listing, original, shorter, scan):
 
 def check(recipe, scan):
     size = len(scan[0]), len(scan)
-    save("scan", ppm(scan))
+    scan_file = any_netpbm(scan)
+    save("scan", scan_file)
     save("long", recipe.encode())
     listing = fuse("shorten", "long", *size).decode()
     save("short", listing.encode())
@@ -224,12 +244,15 @@ def check(recipe, scan):
     assert apply(shorter, scan) == expected
     assert fuse("apply", "long", "scan") == ppm(expected)
     assert fuse("apply", "short", "scan") == ppm(expected)
+    check_plain(fuse("apply", "long", "scan", "--plain").decode(), expected)
     check_notes(listing, original, shorter, scan)
 
     heading = f"scan: both recipes make the same {len(expected[0])} x {len(expected)} pixels\n"
     printed, table = fuse("compare", "long", "scan").decode().split(f"\n{heading}")
     assert printed == listing
     check_table(table, work(original, *size), work(shorter, *size))
+    with open("scan", "rb") as file:
+        assert file.read() == scan_file
 
 
 def check_album():
