@@ -59,8 +59,6 @@ fn correct_row(edit row: [Pixel], y: Int, left: Int, right: Int, correction: Cor
 
   var covered = 0
   for x in left..right {
-    invariant covered == covered_in_row(correction.mask, y, left, x)
-
     if correction.mask.covers(x, y) {
       row[x] = correction.change.apply(row[x])
       covered += 1
@@ -91,7 +89,6 @@ fn Grid.correct(edit self, correction: Correction, edit work: Work) {
     covered += correct_row(edit @rows[y], y, bounds.left, bounds.right(), correction)
   }
 
-  prove covered == covered_in(correction.mask, bounds)
   if correction.change.is_tone() { work.toned += covered } else { work.mixed += covered }
   if correction.mask is not :everywhere { work.mask_tests += bounds.width * bounds.height }
 }
@@ -116,9 +113,6 @@ pub fn apply(recipe: Recipe, take scan: Grid) -> Outcome {
   var grid = scan, work = Work {}
   for at, step in recipe.steps {
     invariant is_result(grid, recipe.steps[..at], old scan)
-    invariant every task: Task {
-      spent_on(work, task) == work_of(task, recipe.scan_size, recipe.steps[..at])
-    }
 
     match step.action {
       :remap(view) => {

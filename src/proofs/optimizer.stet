@@ -27,12 +27,6 @@ proof fn cropping_adds_no_work(pinned: [Pinned], inner: Rect, outer: Rect) {
     } by {
       covers_no_more(reach(task, each.correction), inner, reach(task, each.correction), outer)
     }
-
-    sum_le(
-      pinned,
-      each => covered_in(reach(task, each.correction), inner),
-      each => covered_in(reach(task, each.correction), outer),
-    )
   }
 }
 

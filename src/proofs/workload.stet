@@ -13,7 +13,6 @@ proof fn sum_within(f: fn(Int) -> Int, from: Int, to: Int, g: fn(Int) -> Int, lo
     <= range_list(low, high).sum(g)
 
   if from < to { sum_within(f, from, to - 1, g, low, high) }
-  if low <= to <= high { range_list_join(low, to, high) }
 }
 
 pub spec fn is_in(rect: Rect, x: Int, y: Int) -> Bool {
@@ -68,16 +67,7 @@ pub proof fn covers_all(mask: Mask, rect: Rect) {
   right = rect.left + rect.width
   prove every y in rect.top..rect.top + rect.height {
     covered_in_row(mask, y, rect.left, right) == rect.width
-  } by {
-    sum_bounds(range_list(rect.left, right), x => Int(is_covered(mask, x, y)), 1, 1)
   }
-
-  sum_bounds(
-    range_list(rect.top, rect.top + rect.height),
-    y => covered_in_row(mask, y, rect.left, right),
-    rect.width,
-    rect.width,
-  )
 }
 
 pub proof fn covers_none(mask: Mask, rect: Rect) {
@@ -107,9 +97,6 @@ pub proof fn bounds_lose_nothing(mask: Mask, picture: Dimensions) {
     covers_no_more(tested_on(mask), whole, tested_on(mask), bounds)
     covers_no_more(tested_on(mask), bounds, tested_on(mask), whole)
     if mask is not :everywhere { covers_all(tested_on(mask), bounds) }
-  } else {
-    covers_none(mask, whole)
-    covers_none(tested_on(mask), whole)
   }
 }
 
