@@ -7,6 +7,9 @@
 - **Does a mix that's cropped away still separate tone changes?** We say no. If its mask covers none
   of the pixels that are kept, it's left out, and the tone changes around it become neighbors. A mix
   that touches even one kept pixel always stays, even if it changes nothing.
+- **Does geometry that cancels have "no effect"?** We say no. Two flips around a masked correction
+  are left out, but deleting them from the original would move the mask. So they're listed apart
+  from the corrections that have no effect.
 - **What are pixels and masks?** The spec doesn't say. A pixel is 8 bits each of red, green and
   blue. A mask is the inside or the outside of a rectangle or an ellipse, with a hard edge.
 
@@ -25,6 +28,8 @@
 - A tone change with no neighbor is printed as it was written. Mixes are never combined, since each
   one rounds and clips.
 - Tone changes that together leave every level alone are left out, and so is geometry that cancels.
+- The corrections that are listed as having no effect can be deleted from the original, all together.
+- A recipe's lines end with LF, CR LF or CR.
 - A crop has to fit inside the picture. It's never trimmed to fit.
 - Work counts a pixel once for each step that moves, tones or mixes it, and once for each mask that's
   tested on it. An `inside` mask is only tested within its frame. Times are measured, and vary.

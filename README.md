@@ -62,11 +62,33 @@ For every recipe and scan, once they've been read, and whenever the run finishes
   and is covered by the same corrections in the same order.
 - No tone change crosses a mix: each kept pixel goes through the same mixes, which are fed the same
   colors.
-- The shorter recipe never has more steps.
+- The shorter recipe never has more steps. It never moves, tones or mixes more pixels, or tests a
+  mask on more, and those four counts are exact for each scan. That's work, and not time.
+- It has one crop, turn or flip at most, which goes first. No two tone changes in a row have the
+  same mask, and none leaves every level alone. Each correction touches a kept pixel, and only has
+  a mask if it spares one.
+- Every tone change but `gamma`, and every mix, follows its formula above, with its rounding and
+  clipping, and `on` leaves the other channels alone. So a curve meets its points, weights that add
+  up to 1 keep grays gray, and `brightness`, `levels` and a positive `gain` or `contrast` never take
+  a lighter level below a darker one.
+- The shorter steps name no line that the original doesn't have, and none twice. The geometry step
+  names exactly the lines of the geometry, and the lines that are left out are those that no step
+  names. That a correction names the *right* lines is only tested.
+
+It's also proved that nothing can crash the reading of a recipe or a scan, or the shortening, as
+long as memory lasts. The proofs stop at the steps and the pixels: they don't say that text or a
+file is read or written rightly, or that the commands put the parts together rightly.
 
 **Checked on every run:** the printed recipe reads back as the steps that were printed, and `compare`
-checks the two results pixel by pixel.
+checks the two results pixel by pixel. The limits in package.stet let the program read the files on
+its command line, and write none.
 
-**Only tested:** that each tone change and mix follows its formula above, reading recipes, reading
-and writing pictures, that the steps which can be fused are, the counts of work, and that the
-shorter recipe never does more of it.
+**Only tested:**
+- `gamma`, for each level on both sides of every gamma at which its answer changes.
+- What a recipe's text and a picture's bytes mean, which ones are refused, and the exit codes.
+- That each step does what the lines that it names did, that the lines with "no effect" can be
+  deleted, and that a tone change with no neighbor is printed as it was written.
+- The printed notes and tables, with their sums, percentages and album totals.
+
+test/model.py runs the built program on some 700 recipes, with values at the limits. It compares the
+pixels, the work and the notes with test/reference.py, which reads both recipes for itself.

@@ -256,7 +256,7 @@ def check(recipe, scan):
 
 
 def check_album():
-    """Each size's recipe is printed once, each scan is counted by its own, and the total adds up."""
+    """Each size's recipe is printed once and used for its own scans, and the total adds up."""
     recipe, sizes = random_recipe(9, 9), rng.choices([(9, 9), (9, 40), (40, 9), (31, 37)], k=5)
     save("long", recipe.encode())
     for at, size in enumerate(sizes):
