@@ -131,6 +131,22 @@ test "a wrong recipe or scan is refused with a reason" with scenarios {
   })
 }
 
+test "a recipe that no scan could fit stops an album, and no scan is blamed" with scenarios {
+  with_tool(() => {
+    write_file("crops", "crop 0 0 1 1\ncrop 0 0 2 1")
+    expect run_command("compare crops a.pgm tiny.pgm")
+      == refusal("crops:2: the crop doesn't fit the picture, which is 1 x 1 at that step")
+  })
+}
+
+test "a crop that's too large for the scans doesn't hide a mistake below it" with scenarios {
+  with_tool(() => {
+    write_file("typo", "crop 0 0 9 9\nturn up")
+    expect run_command("compare typo a.pgm tiny.pgm")
+      == refusal("typo:2: expected left, right or half, but found 'up'")
+  })
+}
+
 test "a wrong command line exits with 2" with scenarios {
   with_tool(() => {
     for arguments in [
