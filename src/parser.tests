@@ -134,3 +134,56 @@ test "a recipe that names a size refuses any other" {
     message: "the recipe is for 6 x 8, but the picture is 8 x 6",
   }
 }
+
+type Tiny = Int where 1 <= it <= 3
+
+// The lines that have to do with the picture's size, and one that's always wrong.
+type SizingLine =
+  | crop(left: Tiny, width: Tiny, height: Tiny)
+  | crop_past_any_scan
+  | size(Tiny, Tiny)
+  | crop_and_turn(Tiny, Tiny)
+  | turn
+  | typo
+
+type SizingLines = List<SizingLine> where it.size <= 5
+
+fn SizingLine.written(self) -> Text {
+  match self {
+    :crop(left, width, height) => "crop {left - 1} 0 {width} {height}"
+    :crop_past_any_scan => "crop 1 0 {max_side} 1"
+    :size(width, height) => "size {width} {height}"
+    :crop_and_turn(width, height) => "crop 0 0 {width} {height} then turn right"
+    :turn => "turn left"
+    :typo => "blur"
+  }
+}
+
+type Blamed = nobody | the_scan | the_recipe(Mistake)
+
+fn blamed(text: Str, width: Int, height: Int) -> Blamed {
+  _ = parse(text, Dimensions { width, height }) catch e {
+    return match e {
+      Misfit(_) => :the_scan
+      Mistake(mistake) => :the_recipe(mistake)
+    }
+  }
+
+  :nobody
+}
+
+test "a scan is only blamed if another would do, and a mistake is the same for all" (
+  lines: SizingLines,
+) {
+  text = lines.map(line => line.written()).join("\n")
+  var verdicts = List<Blamed>()
+  for width in 1..=5 {
+    for height in 1..=5 { verdicts.push(blamed(text, width, height)) }
+  }
+
+  if verdicts.has(:nobody) {
+    expect verdicts.all(verdict => verdict is :nobody | :the_scan)
+  } else {
+    expect verdicts.all(verdict => verdict is :the_recipe(_) and verdict == verdicts[0])
+  }
+}
