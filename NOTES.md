@@ -34,7 +34,8 @@
 - Work counts a pixel once for each step that moves, tones or mixes it, and once for each mask that's
   tested on it. An `inside` mask is only tested within its frame. Times are measured, and vary.
 - `compare` reports a scan that's unreadable or doesn't fit the recipe, and goes on with the album.
-  A mistake in the recipe stops it.
+  A mistake in the recipe stops it, at the first scan that can be read. A crop or a `size` line that
+  no scan could fit is a mistake.
 - A picture's sides are at most 1,000,000,000 pixels, so that ellipses are exact. A file holds one
   picture, whose highest level is 255. A gray scan is read and written as color.
 - The exit code is 1 for a bad recipe or scan, 2 for a wrong command line, and 3 for lost output.

@@ -9,7 +9,7 @@ import ./recipes { Action, Correction, Recipe, Step }
 // The recipe is wrong, whatever scan it's used on.
 pub data Mistake { line: Int, message: Text }
 
-// The recipe can't be used on a scan of this size.
+// The recipe can't be used on a scan of this size, though it can on some other.
 pub data Misfit { line: Int, message: Text }
 
 // The words of a line, and how many of them have been read.
@@ -256,39 +256,72 @@ fn Line.action(edit self, picture: Dimensions, catalog: Catalog) -> Action {
   :remap(View { crop, orientation: @orientation() else fail @expected("turn or flip") })
 }
 
-// Checks a `size` line, with which a recipe says what size of picture it was made for.
-fn Line.check_size(edit self, picture: Dimensions) {
-  wanted = @dimensions()
-  @finish()
-  if wanted != picture {
-    fail Misfit {
-      line: @number,
-      message: "the recipe is for {wanted}, but the picture is {picture}",
-    }
-  }
+const largest_scan = Dimensions { width: max_side, height: max_side }
+
+// What the lines so far have made. After a misfit, `recipe` only serves to check the lines below.
+type Draft {
+  recipe: Recipe,
+  misfit: Misfit? = none,
+  is_size_settled: Bool = false,  // A crop or a `size` line leaves one size, whatever the scan's.
 }
 
+// Records that a line doesn't fit the picture, and goes on from the size that it would have left.
+fn Draft.skip_misfit(edit self, line: Int, take message: Text, size_left: Dimensions) {
+  if @is_size_settled { fail Mistake { line, message } }
+  @misfit = Misfit { line, message }
+  @recipe = Recipe(size_left)
+}
+
+// Checks a `size` line, with which a recipe says what size of picture it was made for.
+fn Draft.read_size(edit self, edit line: Line) {
+  wanted = line.dimensions()
+  line.finish()
+  if wanted != @recipe.final_size {
+    message = "the recipe is for {wanted}, but the picture is {@recipe.final_size}"
+    @skip_misfit(line.number, message, wanted)
+  }
+
+  @is_size_settled = true
+}
+
+fn Draft.read_step(edit self, edit line: Line, catalog: Catalog) {
+  claim if @misfit is none {
+    (old @misfit) is none and @recipe.scan_size == old @recipe.scan_size
+  }
+
+  action = line.action(@recipe.final_size, catalog)
+  line.finish()
+  if action is :remap(view) and not view.crop.fits(@recipe.final_size) {
+    if not view.crop.fits(largest_scan) {
+      fail Mistake { line: line.number, message: "the crop doesn't fit any picture" }
+    }
+
+    message = "the crop doesn't fit the picture, which is {@recipe.final_size} at that step"
+    @skip_misfit(line.number, message, view.size())
+  } else {
+    @recipe.add(Step { action, lines: [line.number] })
+  }
+
+  if line.words[0] == "crop" { @is_size_settled = true }
+}
+
+// Reads to the end before it blames the scan, so that a misfit can't hide a mistake.
 pub fn parse(text: Str, scan_size: Dimensions) -> Recipe {
   claim never panics
   claim if succeeds { result.scan_size == scan_size }
 
   var (lines, catalog) = split_tables(lines_of(text))
-  var recipe = Recipe(scan_size)
+  var draft = Draft { recipe: Recipe(scan_size) }
   for edit line in lines {
+    invariant draft.misfit is not none or draft.recipe.scan_size == scan_size
+
     if line.accept("size") {
-      line.check_size(recipe.final_size)
-      continue
+      draft.read_size(edit line)
+    } else {
+      draft.read_step(edit line, catalog)
     }
-
-    action = line.action(recipe.final_size, catalog)
-    line.finish()
-    if not recipe.has_room_for(action) {
-      message = "the crop doesn't fit the picture, which is {recipe.final_size} at that step"
-      fail Misfit { line: line.number, message }
-    }
-
-    recipe.add(Step { action, lines: [line.number] })
   }
 
-  recipe
+  if draft.misfit is some(misfit) { fail misfit }
+  draft.recipe
 }
