@@ -1,4 +1,5 @@
 // These tests run the real main on a simulated machine.
+import tasks
 import server/scenarios { CommandResult, run_command, start_command, write_file }
 
 const recipe = """
@@ -164,5 +165,25 @@ test "a reader that goes away ends the tool with 141" with scenarios {
     process = start_command("apply recipe a.pgm")
     process.close_output()
     expect process.wait_for_exit(1m) == 141
+  })
+}
+
+// Any one scan in the tests below needs only a part of this.
+fn main_in_little_memory() -> u8 {
+  tasks.isolated(limits: tasks.Limits { memory: 4 << 20 }, () => main()) catch _ { 102 }
+}
+
+test "an album's memory doesn't grow with the number of its sizes" with scenarios {
+  scenarios.run(main_in_little_memory, autostart: false, () => {
+    write_file("long", "turn left\n".repeat(300))
+    var command = "compare long"
+    for width in 1..=40 {
+      write_file("{width}.pgm", "P5 {width} 1 255\n" + "a".repeat(width))
+      command.add(" {width}.pgm")
+    }
+
+    expect run_command("compare long 40.pgm").exit_code == 0
+    outcome = run_command(command)
+    expect outcome.exit_code == 0 and outcome.stdout.contains("Total for 40 of 40 scans")
   })
 }
