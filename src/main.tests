@@ -187,3 +187,34 @@ test "an album's memory doesn't grow with the number of its sizes" with scenario
     expect outcome.exit_code == 0 and outcome.stdout.contains("Total for 40 of 40 scans")
   })
 }
+
+type ScanKind = same_size | new_size | too_narrow | cut_short
+
+// Each has about 120 KB of pixels, so that a whole album of them is over the limit.
+fn ScanKind.file(self, position: Int) -> Text {
+  (width, height) = match self {
+    :same_size => (200, 200)
+    :new_size | :cut_short => (200, 200 + position)
+    :too_narrow => (199, 200 + position)
+  }
+
+  "P6 {width} {height} 255\n" + "abc".repeat(width * height - Int(self is :cut_short))
+}
+
+test "no kind of scan leaves its pixels or its recipes in memory" with scenarios {
+  kinds = [each(ScanKind.all), each(ScanKind.all)]
+  scenarios.run(main_in_little_memory, autostart: false, () => {
+    write_file("long", "crop 198 0 2 2\n" + "turn left\ngrayscale\ninvert\n".repeat(80))
+    var command = "compare long", good = 0
+    for position in 0..50 {
+      kind = kinds[position % 2]
+      write_file("{position}.ppm", kind.file(position))
+      command.add(" {position}.ppm")
+      if kind is :same_size | :new_size { good += 1 }
+    }
+
+    outcome = run_command(command)
+    expect outcome.stdout.count("both recipes make the same") == good
+    expect outcome.stderr.lines().size == 50 - good
+  })
+}
