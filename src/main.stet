@@ -77,17 +77,13 @@ fn apply_timed(recipe: Recipe, take scan: Grid) -> (Grid, Cost) {
   (grid, Cost { steps: recipe.steps.size, work, time: Clock.monotonic() - start })
 }
 
-// `known` has the versions for each size so far. A new size's shorter recipe is printed first.
-fn compare_scan(
-  source: RecipeFile,
-  file: cli.File,
-  edit known: Map<Dimensions, Versions>,
-) -> Costs {
+// A size's shorter recipe is printed first, unless it's in `printed`. It's worked out again for
+// each scan, since that's quick, and an album may have as many sizes as scans.
+fn compare_scan(source: RecipeFile, file: cli.File, edit printed: Set<Dimensions>) -> Costs {
   scan = read_scan(file)
-  gap = if known.is_empty() { "" } else { "\n" }
-  is_new_size = not known.has(scan.size)
-  versions =
-    known.get_or_insert_by(scan.size, () => Versions(source.for_size(scan.size, file.text())))
+  versions = Versions(source.for_size(scan.size, file.text()))
+  gap = if printed.is_empty() { "" } else { "\n" }
+  is_new_size = printed.add(scan.size)
   write(if is_new_size { "{gap}{versions.listing()}\n" } else { gap })
 
   // Both versions get a copy that's made before their clocks start.
@@ -104,9 +100,9 @@ fn compare_scan(
 // One bad scan doesn't hold up the rest of an album, but it does set the exit code.
 fn compare(recipe_file: cli.File, scans: Scans) -> u8 {
   source = read_recipe(recipe_file)
-  var known = Map<Dimensions, Versions>(), total = Costs {}, compared = 0, exit_code: u8 = 0
+  var printed = Set<Dimensions>(), total = Costs {}, compared = 0, exit_code: u8 = 0
   for file in scans {
-    costs = compare_scan(source, file, edit known) catch :bad_scan(message) {
+    costs = compare_scan(source, file, edit printed) catch :bad_scan(message) {
       exit_code = report(:bad_scan(message))
       continue
     }
