@@ -160,6 +160,12 @@ test "a wrong command line exits with 2" with scenarios {
   })
 }
 
+test "the help doesn't call the scans optional" with scenarios {
+  with_tool(() => {
+    expect run_command("--help").stdout.contains("compare RECIPE SCANS...")
+  })
+}
+
 test "a reader that goes away ends the tool with 141" with scenarios {
   with_tool(() => {
     process = start_command("apply recipe a.pgm")
