@@ -20,7 +20,7 @@ type Command =
   // print the repaired scan as a PPM, by the shorter recipe
   | apply(recipe: cli.File, scan: cli.File, Apply)
 
-type Scans = List<cli.File> where it.size > 0, "at least one scan is needed"
+type Scans = List<cli.File> where it.size > 0
 
 data Apply {
   plain: Bool,  // write the levels as decimal text
