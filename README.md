@@ -76,8 +76,10 @@ For every recipe and scan, once they've been read, and whenever the run finishes
   names. That a correction names the *right* lines is only tested.
 
 It's also proved that nothing can crash the reading of a recipe or a scan, or the shortening, as
-long as memory lasts. The proofs stop at the steps and the pixels: they don't say that text or a
-file is read or written rightly, or that the commands put the parts together rightly.
+long as memory lasts. Applying a recipe always finishes too, unless a count of work reaches 2^63,
+which would take centuries. The proofs stop at the steps and the pixels: they don't say that text or
+a file is read or written rightly, that printing can't crash, or that the commands put the parts
+together rightly.
 
 **Checked on every run:** the printed recipe reads back as the steps that were printed, and `compare`
 checks the two results pixel by pixel. The limits in package.stet let the program read the files on

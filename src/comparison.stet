@@ -47,10 +47,7 @@ pub data Costs { original: Cost = Cost {}, shorter: Cost = Cost {} }
 
 fn Cost.add(edit self, other: Cost) {
   @steps += other.steps
-  @work.moved += other.work.moved
-  @work.toned += other.work.toned
-  @work.mixed += other.work.mixed
-  @work.mask_tests += other.work.mask_tests
+  @work.add(other.work)
   @time += other.time
 }
 

@@ -1,6 +1,6 @@
 // Applies a recipe to a grid of pixels, a step at a time, and counts the work.
 import ./color { Change, Pixel }
-import ./geometry { Dimensions, View, is_within, shown_at }
+import ./geometry { Dimensions, View, is_within, max_side, shown_at }
 import ./masks { is_covered }
 import ./recipes { Correction, Recipe, Step, changes_at, color_after, origin, size_after }
 import ./workload { Task, covered_in, covered_in_row, reach, tested_on, work_of }
@@ -24,6 +24,14 @@ pub spec fn spent_on(work: Work, task: Task) -> Int {
 pub data Outcome { grid: Grid, work: Work }
 
 pub fn Work.total(self) -> Int { @moved + @toned + @mixed + @mask_tests }
+
+// A count would overflow after 2^63 pixels, which is centuries of work.
+pub fn Work.add(edit self, more: Work) {
+  @moved += more.moved
+  @toned += more.toned
+  @mixed += more.mixed
+  @mask_tests += more.mask_tests
+}
 
 // Asks for the pixels a row at a time, from the top left.
 pub inline fn Grid.filled_by<E>(size: Dimensions, pixel_at: fn(Int, Int) -> Pixel fails E) -> Grid {
@@ -50,6 +58,7 @@ spec fn corrected(correction: Correction, pixel: Pixel, x: Int, y: Int) -> Pixel
 
 // Corrects the columns from `left` up to `right` of row y, and returns how many the mask covered.
 fn correct_row(edit row: [Pixel], y: Int, left: Int, right: Int, correction: Correction) -> Int {
+  require 0 <= left <= right <= row.size <= max_side, 0 <= y < max_side
   claim every x in 0..row.size {
     row[x]
       == if left <= x < right { corrected(correction, (old row)[x], x, y) } else { (old row)[x] }
@@ -89,8 +98,12 @@ fn Grid.correct(edit self, correction: Correction, edit work: Work) {
     covered += correct_row(edit @rows[y], y, bounds.left, bounds.right(), correction)
   }
 
-  if correction.change.is_tone() { work.toned += covered } else { work.mixed += covered }
-  if correction.mask is not :everywhere { work.mask_tests += bounds.width * bounds.height }
+  work.add(
+    if correction.change.is_tone() { Work { toned: covered } } else { Work { mixed: covered } }
+  )
+  if correction.mask is not :everywhere {
+    work.add(Work { mask_tests: bounds.width * bounds.height })
+  }
 }
 
 // Says that `grid` is what the steps make of `scan`.
@@ -105,6 +118,8 @@ pub spec fn is_result(grid: Grid, steps: [Step], scan: Grid) -> Bool {
 
 pub fn apply(recipe: Recipe, take scan: Grid) -> Outcome {
   require scan.size == recipe.scan_size
+  claim never panics except [Work.add]
+  claim terminates
   claim is_result(result.grid, recipe.steps, old scan)
   claim every task: Task {
     spent_on(result.work, task) == work_of(task, recipe.scan_size, recipe.steps)
@@ -117,7 +132,7 @@ pub fn apply(recipe: Recipe, take scan: Grid) -> Outcome {
     match step.action {
       :remap(view) => {
         grid = grid.remapped(view)
-        work.moved += grid.size.area()
+        work.add(Work { moved: grid.size.area() })
       }
       :correct(correction) => grid.correct(correction, edit work)
     }
