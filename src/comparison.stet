@@ -6,6 +6,8 @@ import ./printer
 import ./recipes { Recipe }
 
 pub type Versions { pub readonly original: Recipe, pub readonly shorter: Recipe }
+  // So all that's proved of `shorten` holds for the recipe that's printed.
+  claim @shorter == optimizer.shorten(@original)
 
 pub fn Versions.new(take original: Recipe) -> Versions {
   Versions { shorter: optimizer.shorten(original), original }
