@@ -12,6 +12,12 @@
   from the corrections that have no effect.
 - **What are pixels and masks?** The spec doesn't say. A pixel is 8 bits each of red, green and
   blue. A mask is the inside or the outside of a rectangle or an ellipse, with a hard edge.
+- **Must a plain scan end with a blank?** We say no, so that a grid can be typed by hand. But a file
+  that's cut off inside its very last level is then read, with 20 in place of 205.
+- **Do other line breaks end a comment?** We say no: only LF and CR do. If an editor shows a form
+  feed or U+2028 as a new line, a step that follows one in a comment is passed over in silence.
+- **Should masks that cover the same pixels always fuse?** We only fuse the same shape. So tone
+  changes inside the left half and outside the right half stay two steps.
 
 ## Rules that must always hold
 1. The shorter recipe gives me exactly the pixels that my own does, with each step's rounding and
@@ -25,8 +31,8 @@
 ## Other rules
 - Tone changes are neighbors if only geometry, or steps that were left out, come between them, and
   their masks are the same shape in the same place on the kept picture. Nothing else is reordered.
-- A tone change with no neighbor is printed as it was written. Mixes are never combined, since each
-  one rounds and clips.
+- A tone change with no neighbor keeps its kind and its numbers, though tables are renamed. Mixes
+  are never combined, since each one rounds and clips.
 - Tone changes that together leave every level alone are left out, and so is geometry that cancels.
 - The corrections that are listed as having no effect can be deleted from the original, all together.
 - A recipe's lines end with LF, CR LF or CR.
@@ -39,4 +45,5 @@
 - A picture's sides are at most 1,000,000,000 pixels, so that ellipses are exact. A file holds one
   picture, whose highest level is 255. A gray scan is read and written as color.
 - The exit code is 1 for a bad recipe or scan, 2 for a wrong command line, and 3 for lost output.
+  A closed pipe gives 141, and help that can't be written gives 101.
 - The program writes no files.

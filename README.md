@@ -29,7 +29,8 @@ these 7, which do 65% less work. Their tables are printed below them.
 ## Recipes
 A recipe has a step on each line, and `#` starts a comment. Positions count from 0 at the top left
 of the picture as it is at that step. Each step rounds to the nearest level, with halves going up,
-and clips to 0 to 255. A factor or a weight is from -1000 to 1000, with up to 4 decimals.
+and clips to 0 to 255. A factor or a weight is from -1000 to 1000, with up to 4 decimals. It may
+have an exponent, so `1.5e1` is 15.
 
 | Step | What it does |
 |-|-|
@@ -53,7 +54,7 @@ and clips to 0 to 255. A factor or a weight is from -1000 to 1000, with up to 4 
   `LEFT TOP WIDTH HEIGHT`. A shape has the pixels whose centers are in it, and may hang over the edge.
 - `table NAME` and 256 levels, on one line or several, defines a table. `7*3` is 7 7 7, and `7..9`
   is 7 8 9.
-- `size WIDTH HEIGHT` refuses a picture of any other size.
+- `size WIDTH HEIGHT` refuses a picture that's any other size at that step.
 
 ## What's proved
 For every recipe and scan, once they've been read, and whenever the run finishes:
@@ -65,7 +66,8 @@ For every recipe and scan, once they've been read, and whenever the run finishes
 - The shorter recipe never has more steps. It never moves, tones or mixes more pixels, or tests a
   mask on more, and those four counts are exact for each scan. That's work, and not time.
 - It has one crop, turn or flip at most, which goes first. No two tone changes in a row have the
-  same mask, and none leaves every level alone. Each correction touches a kept pixel, and only has
+  same mask, and none leaves every level alone. Masks that are written differently count as
+  different, even if they cover the same pixels. Each correction touches a kept pixel, and only has
   a mask if it spares one.
 - Every tone change but `gamma`, and every mix, follows its formula above, with its rounding and
   clipping, and `on` leaves the other channels alone. So a curve meets its points, weights that add
@@ -89,8 +91,9 @@ its command line, and write none.
 - `gamma`, for each level on both sides of every gamma at which its answer changes.
 - What a recipe's text and a picture's bytes mean, which ones are refused, and the exit codes.
 - That each step does what the lines that it names did, that the lines with "no effect" can be
-  deleted, and that a tone change with no neighbor is printed as it was written.
+  deleted, and that a tone change with no neighbor keeps its kind and its numbers.
 - The printed notes and tables, with their sums, percentages and album totals.
+- That an album doesn't hold on to the pixels or the recipes of the scans that it has finished.
 
 test/model.py runs the built program on some 700 recipes, with values at the limits. It compares the
 pixels, the work and the notes with test/reference.py, which reads both recipes for itself.
