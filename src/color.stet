@@ -38,6 +38,14 @@ pub data Mix { red: Weights, green: Weights, blue: Weights }
 
 pub type Change = tone(Tone, only: Channel?) | lookup(Tables) | mix(Mix)
 
+// Far more than a factor or a feather needs, and small enough that rounding can't overflow.
+const max_denominator = 1 << 30
+
+pub data Fraction { part: Int, whole: Int } where 0 < part < whole <= max_denominator
+
+// How much of a change a pixel gets. 0 and 1 are written in one way each, whatever the feather.
+pub type Strength = zero | partial(Fraction) | full
+
 // The number of a Factor's units that make 1.
 const unit = 10_000
 
@@ -81,6 +89,15 @@ pub spec fn follows_weights(answer: Int, weights: Weights, pixel: Pixel) -> Bool
   is_nearest(answer, sum, 10_000)
 }
 
+// OLD + (NEW - OLD) x strength, where OLD is `from` and NEW is `to`.
+pub spec fn follows_strength(answer: Int, from: Int, to: Int, strength: Strength) -> Bool {
+  match strength {
+    :zero => answer == from
+    :partial(f) => is_nearest(answer, from * f.whole + (to - from) * f.part, f.whole)
+    :full => answer == to
+  }
+}
+
 pub spec fn level_of(pixel: Pixel, channel: Channel) -> u8 {
   match channel {
     :red => pixel.red
@@ -91,7 +108,7 @@ pub spec fn level_of(pixel: Pixel, channel: Channel) -> u8 {
 
 // The level that's nearest to the fraction.
 fn rounded(numerator: Int, denominator: Int) -> u8 {
-  require -(1 << 40) <= numerator <= 1 << 40, 1 <= denominator <= unit
+  require -(1 << 40) <= numerator <= 1 << 40, 1 <= denominator <= max_denominator
   claim is_nearest(result, numerator, denominator)
 
   u8((2 * numerator + denominator).floor_div(2 * denominator).clamp(0, 255))
@@ -182,6 +199,35 @@ pub fn Change.apply(self, pixel: Pixel) -> Pixel {
       green: mix.green.apply(pixel),
       blue: mix.blue.apply(pixel),
     }
+  }
+}
+
+fn blended(from: u8, to: u8, fraction: Fraction) -> u8 {
+  claim follows_strength(result, from, to, :partial(fraction))
+  claim min(from, to) <= result <= max(from, to)
+
+  rounded(from * (fraction.whole - fraction.part) + to * fraction.part, fraction.whole)
+}
+
+pub fn Change.apply_at(self, strength: Strength, pixel: Pixel) -> Pixel {
+  claim every channel: Channel {
+    (from, to) = (level_of(pixel, channel), level_of(@apply(pixel), channel))
+    follows_strength(level_of(result, channel), from, to, strength)
+  }
+
+  // A soft edge never overshoots, which would show as a halo.
+  claim every channel: Channel {
+    (from, to) = (level_of(pixel, channel), level_of(@apply(pixel), channel))
+    min(from, to) <= level_of(result, channel) <= max(from, to)
+  }
+
+  if strength is :zero { return pixel }
+  changed = @apply(pixel)
+  :partial(fraction) = strength else return changed
+  Pixel {
+    red: blended(pixel.red, changed.red, fraction),
+    green: blended(pixel.green, changed.green, fraction),
+    blue: blended(pixel.blue, changed.blue, fraction),
   }
 }
 

@@ -85,3 +85,21 @@ test "a mix reads the old channels, and rounds and clips each sum once" {
 
   expect Change.mix(mix).apply(sample) == Pixel { red: 199, green: 52, blue: 0 }
 }
+
+fn partly(part: Int, whole: Int) -> Strength { :partial(Fraction { part, whole }) }
+
+test "a change at part strength goes that far, and halves round up in both directions" {
+  invert = Change.tone(:invert, none)
+  expect invert.apply_at(:zero, sample) == sample
+  expect invert.apply_at(partly(1, 1_000_001), sample) == sample
+  expect invert.apply_at(partly(1, 3), sample) == Pixel { red: 152, green: 119, blue: 88 }
+  expect invert.apply_at(partly(1, 2), sample) == gray(128)
+  expect invert.apply_at(partly(500_000, 1_000_001), sample)
+    == Pixel { red: 128, green: 127, blue: 127 }
+  expect invert.apply_at(:full, sample) == Pixel { red: 55, green: 154, blue: 245 }
+}
+
+test "a change is rounded and clipped before it's weakened" {
+  expect Change.tone(:gain(3), none).apply_at(partly(1, 2), gray(100)) == gray(178)
+  expect Change.tone(:gain(1.5), none).apply_at(partly(1, 2), gray(1)) == gray(2)
+}
