@@ -1,7 +1,7 @@
 // Applies a recipe to a grid of pixels, a step at a time, and counts the work.
 import ./color { Change, Pixel }
 import ./geometry { Dimensions, View, is_within, max_side, shown_at }
-import ./masks { is_covered }
+import ./masks { strength_at }
 import ./recipes { Correction, Recipe, Step, changes_at, color_after, origin, size_after }
 import ./workload { Task, covered_in, covered_in_row, reach, tested_on, work_of }
 
@@ -53,7 +53,7 @@ fn Grid.remapped(self, view: View) -> Grid {
 }
 
 spec fn corrected(correction: Correction, pixel: Pixel, x: Int, y: Int) -> Pixel {
-  if is_covered(correction.mask, x, y) { correction.change.apply(pixel) } else { pixel }
+  correction.change.apply_at(strength_at(correction.mask, x, y), pixel)
 }
 
 // Corrects the columns from `left` up to `right` of row y, and returns how many the mask covered.
@@ -68,8 +68,9 @@ fn correct_row(edit row: [Pixel], y: Int, left: Int, right: Int, correction: Cor
 
   var covered = 0
   for x in left..right {
-    if correction.mask.covers(x, y) {
-      row[x] = correction.change.apply(row[x])
+    strength = correction.mask.strength(x, y)
+    if strength is not :zero {
+      row[x] = correction.change.apply_at(strength, row[x])
       covered += 1
     }
   }

@@ -39,3 +39,13 @@ test "mixing is counted apart from tone changes" {
   expect reds(outcome.grid)[2] == [60, 63, 66, 69]
   expect outcome.work == Work { mixed: 12 }
 }
+
+test "a soft mask is tested once on each pixel, and any strength above 0 is work" {
+  soft = Shape { outline: :rect, frame: Rect { left: 0, top: 0, width: 3, height: 3 }, feather: 1 }
+  change = Change.tone(:brightness(100), none)
+  inside = outcome_of([:correct(Correction { change, mask: :inside(soft) })])
+  expect reds(inside.grid) == [[50, 51, 52, 3], [60, 111, 62, 13], [70, 71, 72, 23]]
+  expect inside.work == Work { toned: 9, mask_tests: 9 }
+  expect outcome_of([:correct(Correction { change, mask: :outside(soft) })]).work
+    == Work { toned: 11, mask_tests: 12 }
+}

@@ -117,6 +117,85 @@ test "flips that cancel, but that placed a mask, aren't said to have no effect" 
   })
 }
 
+fn applied(steps: Str, scan: Str) -> CommandResult {
+  write_file("soft.recipe", steps)
+  write_file("scan", scan)
+  run_command("apply soft.recipe scan --plain")
+}
+
+fn shortened(steps: Str) -> CommandResult {
+  write_file("soft.recipe", steps)
+  run_command("shorten soft.recipe 8 6")
+}
+
+fn printing(lines: [Str]) -> CommandResult { CommandResult { stdout: lines.join("\n") + "\n" } }
+
+test "a correction fades in from a soft rectangle's edges" with scenarios {
+  with_tool(() => {
+    scan = "P2\n1 8\n255\n" + "50\n".repeat(8)
+    expect applied("brightness 100 inside rect -5 1 11 6 feather 2\n", scan) == printing([
+      "P3\n1 8\n255", "50 50 50", "83 83 83", "117 117 117", "150 150 150", "150 150 150",
+      "117 117 117", "83 83 83", "50 50 50",
+    ])
+  })
+}
+
+test "a clipped correction fades out into a soft ellipse" with scenarios {
+  with_tool(() => {
+    scan = "P2\n4 4\n255\n" + "100 100 100 100\n".repeat(4)
+    expect applied("gain 3 outside ellipse 0 0 7 7 feather 1\n", scan) == printing([
+      "P3\n4 4\n255",
+      "255 255 255  255 255 255  178 178 178  178 178 178",
+      "255 255 255  178 178 178  100 100 100  100 100 100",
+      "178 178 178  100 100 100  100 100 100  100 100 100",
+      "178 178 178  100 100 100  100 100 100  100 100 100",
+    ])
+  })
+}
+
+test "a mix in a small soft shape never reaches full strength" with scenarios {
+  with_tool(() => {
+    scan = "P3\n4 3\n255\n" + "202 100 50  202 100 50  202 100 50  202 100 50\n".repeat(3)
+    expect applied("grayscale inside rect 0 0 3 3 feather 3\n", scan) == printing([
+      "P3\n4 3\n255",
+      "183 106 69  183 106 69  183 106 69  202 100 50",
+      "183 106 69  164 113 88  183 106 69  202 100 50",
+      "183 106 69  183 106 69  183 106 69  202 100 50",
+    ])
+  })
+}
+
+test "a soft mask moves whole, unless its strength is 0 or 1 on all that's kept" with scenarios {
+  steps = """
+    brightness 20 inside rect 1 0 5 4 feather 1
+    gain 2 outside rect -1 -1 10 8 feather 2
+    gamma 1.2 inside rect -1 -1 10 8 feather 2
+    contrast 1.5 inside rect 0 0 8 6 feather 2
+    turn right
+    crop 1 2 4 5
+    """
+  with_tool(() => {
+    expect shortened(steps) == printing([
+      "# Shortened from 6 steps to 4.",
+      "# Left out, with no effect on the result: line 2.",
+      "size 8 6",
+      "crop 2 1 5 4 then turn right                            # lines 5-6",
+      "brightness 20 inside rect 1 -1 4 5 feather 1            # line 1",
+      "gamma 1.2                                               # line 3",
+      "contrast 1.5 inside rect -1 -2 6 8 feather 2            # line 4",
+    ])
+  })
+}
+
+test "a wrong feather is refused with its line" with scenarios {
+  with_tool(() => {
+    expect shortened("invert\nbrightness 10 feather 2\n")
+      == refusal("soft.recipe:2: expected a mask to soften, but found 'feather'")
+    expect shortened("invert\nbrightness 10 inside rect 0 0 4 4 feather -1\n")
+      == refusal("soft.recipe:2: expected a feather from 0 to 1000000, but found '-1'")
+  })
+}
+
 test "a wrong recipe or scan is refused with a reason" with scenarios {
   with_tool(() => {
     write_file("typo", "invert\nturn up")

@@ -1,10 +1,16 @@
-// Which pixels a correction touches, and how that's carried through crops, turns and flips.
+// How strongly a correction touches each pixel, and how that's carried through the geometry.
+import ./color { Fraction, Strength }
 import ./geometry { Dimensions, Offset, Rect, Side, View, is_within, shown_at }
 
 pub type Outline = rect | ellipse
 
-// An ellipse is the largest one that fits in its frame.
-pub data Shape { outline: Outline, frame: Rect }
+pub const max_feather = 1_000_000
+
+pub type Feather = Int where 0 <= it <= max_feather
+
+// An ellipse is the largest one that fits in its frame. The edge fades inward over `feather`
+// pixels.
+pub data Shape { outline: Outline, frame: Rect, feather: Feather = 0 }
 
 pub type Mask = everywhere | nowhere | inside(Shape) | outside(Shape)
 
@@ -18,58 +24,116 @@ spec fn is_in_ellipse(across: Int, down: Int, width: Int, height: Int) -> Bool {
     <= (width * height) * (width * height)
 }
 
-// A shape holds the pixels whose centers are in it or on its edge.
-spec fn holds(shape: Shape, x: Int, y: Int) -> Bool {
+// An outline holds the pixels whose centers are in it or on its edge. Here its frame is drawn in by
+// `inset` on all four sides.
+spec fn holds(shape: Shape, inset: Int, x: Int, y: Int) -> Bool {
   frame = shape.frame
-  across = distance(x, frame.left, frame.width)
-  down = distance(y, frame.top, frame.height)
-  across < frame.width
-    and down < frame.height
-    and (shape.outline is :rect or is_in_ellipse(across, down, frame.width, frame.height))
+  (width, height) = (frame.width - 2 * inset, frame.height - 2 * inset)
+  across = distance(x, frame.left + inset, width)
+  down = distance(y, frame.top + inset, height)
+  across < width
+    and down < height
+    and (shape.outline is :rect or is_in_ellipse(across, down, width, height))
 }
 
-pub spec fn is_covered(mask: Mask, x: Int, y: Int) -> Bool {
+// How many of a shape's outlines hold a pixel. README.md calls this D.
+spec fn depth_in(shape: Shape, x: Int, y: Int) -> Int {
+  opaque
+
+  claim 0 <= result <= shape.feather + 1
+
+  range_list(0, shape.feather + 1).sum(inset => Int(holds(shape, inset, x, y)))
+}
+
+spec fn ratio(part: Int, feather: Feather) -> Strength {
+  if part <= 0 { return :zero }
+  if part >= feather + 1 { :full } else { :partial(Fraction { part, whole: feather + 1 }) }
+}
+
+pub spec fn strength_at(mask: Mask, x: Int, y: Int) -> Strength {
   match mask {
-    :everywhere => true
-    :nowhere => false
-    :inside(shape) => holds(shape, x, y)
-    :outside(shape) => not holds(shape, x, y)
+    :everywhere => :full
+    :nowhere => :zero
+    :inside(shape) => ratio(depth_in(shape, x, y), shape.feather)
+    :outside(shape) => ratio(shape.feather + 1 - depth_in(shape, x, y), shape.feather)
   }
 }
 
-// Says that a mask only has a shape if it needs one, because it covers some of the picture's pixels
-// and not others, and that a rectangle stops at the edges.
+pub spec fn is_covered(mask: Mask, x: Int, y: Int) -> Bool { strength_at(mask, x, y) is not :zero }
+
+pub spec fn has_feather(mask: Mask) -> Bool {
+  match mask {
+    :everywhere | :nowhere => false
+    :inside(shape) | :outside(shape) => shape.feather != 0
+  }
+}
+
+// Says that a mask only has a shape if it needs one, because its strength is neither 0 all over the
+// picture nor 1, and that a hard rectangle stops at the edges.
 pub spec fn is_trimmed(mask: Mask, picture: Dimensions) -> Bool {
   opaque
   match mask {
     :everywhere | :nowhere => true
-    :inside(shape) | :outside(shape) => (shape.outline is :ellipse or shape.frame.fits(picture))
-      and (any x: Int, y: Int { is_within(picture, x, y) and holds(shape, x, y) })
-      and (any x: Int, y: Int { is_within(picture, x, y) and not holds(shape, x, y) })
+    :inside(shape) | :outside(shape) => (shape.outline is :ellipse
+        or has_feather(mask)
+        or shape.frame.fits(picture))
+      and (any x: Int, y: Int {
+        is_within(picture, x, y) and strength_at(mask, x, y) != :zero
+      })
+      and (any x: Int, y: Int {
+        is_within(picture, x, y) and strength_at(mask, x, y) != :full
+      })
   }
 }
 
 fn square(n: Int) -> i128 { i128(n) * n }
 
-fn Shape.has(self, x: Offset, y: Offset) -> Bool {
-  claim result == holds(self, x, y)
+fn Shape.has(self, inset: Feather, x: Offset, y: Offset) -> Bool {
+  claim result == holds(self, inset, x, y)
 
-  Rect { left, top, width, height } = @frame
-  across = (2 * (x - left) + 1 - width).abs()
-  down = (2 * (y - top) + 1 - height).abs()
+  // Drawing a frame in doesn't move its middle.
+  across = (2 * (x - @frame.left) + 1 - @frame.width).abs()
+  down = (2 * (y - @frame.top) + 1 - @frame.height).abs()
+  (width, height) = (@frame.width - 2 * inset, @frame.height - 2 * inset)
   if across >= width or down >= height { return false }
   @outline is :rect or square(across * height) + square(down * width) <= square(width * height)
 }
 
-pub fn Mask.covers(self, x: Offset, y: Offset) -> Bool {
-  claim result == is_covered(self, x, y)
+// Each outline lies within the one before, so this bisects for the first that misses the pixel.
+fn Shape.depth(self, x: Offset, y: Offset) -> Int {
+  claim result == depth_in(self, x, y)
+
+  var low = 0, high = @feather + 1
+  while low < high {
+    middle = (low + high) / 2
+    if @has(middle, x, y) { low = middle + 1 } else { high = middle }
+  }
+
+  low
+}
+
+// The strength that this many of the shape's outlines make.
+fn Shape.share(self, outlines: Int) -> Strength {
+  if outlines == 0 { return :zero }
+  if outlines > @feather { return :full }
+  :partial(Fraction { part: outlines, whole: @feather + 1 })
+}
+
+pub fn Mask.strength(self, x: Offset, y: Offset) -> Strength {
+  claim result == strength_at(self, x, y)
 
   match self {
-    :everywhere => true
-    :nowhere => false
-    :inside(shape) => shape.has(x, y)
-    :outside(shape) => not shape.has(x, y)
+    :everywhere => :full
+    :nowhere => :zero
+    :inside(shape) => shape.share(shape.depth(x, y))
+    :outside(shape) => shape.share(shape.feather + 1 - shape.depth(x, y))
   }
+}
+
+pub fn Mask.is_soft(self) -> Bool {
+  claim result == has_feather(self)
+
+  self is :inside(shape) | :outside(shape) and shape.feather > 0
 }
 
 // A rectangle of the picture that has all of the mask's pixels in it.
@@ -96,7 +160,7 @@ pub fn Mask.before(self, view: View, picture: Dimensions) -> Mask {
   require view.crop.fits(picture)
   claim every x: Int, y: Int {
     if is_within(view.size(), x, y) {
-      is_covered(result, shown_at(view, x, y).0, shown_at(view, x, y).1) == is_covered(self, x, y)
+      strength_at(result, shown_at(view, x, y).0, shown_at(view, x, y).1) == strength_at(self, x, y)
     }
   }
 
@@ -107,7 +171,7 @@ pub fn Mask.before(self, view: View, picture: Dimensions) -> Mask {
 pub fn Mask.after(self, view: View) -> Mask {
   claim every x: Int, y: Int {
     if is_within(view.size(), x, y) {
-      is_covered(result, x, y) == is_covered(self, shown_at(view, x, y).0, shown_at(view, x, y).1)
+      strength_at(result, x, y) == strength_at(self, shown_at(view, x, y).0, shown_at(view, x, y).1)
     }
   }
 
@@ -120,13 +184,13 @@ proof fn squares_grow(small: Int, large: Int, scale: Int) {
 }
 
 // A shape that holds a pixel also holds any that's no farther from its middle on either axis.
-proof fn holds_nearer(shape: Shape, x: Int, y: Int, near_x: Int, near_y: Int) {
+proof fn holds_nearer(shape: Shape, inset: Int, x: Int, y: Int, near_x: Int, near_y: Int) {
   frame = shape.frame
 
   require distance(near_x, frame.left, frame.width) <= distance(x, frame.left, frame.width)
   require distance(near_y, frame.top, frame.height) <= distance(y, frame.top, frame.height)
 
-  claim if holds(shape, x, y) { holds(shape, near_x, near_y) }
+  claim if holds(shape, inset, x, y) { holds(shape, inset, near_x, near_y) }
 
   squares_grow(
     distance(near_x, frame.left, frame.width),
@@ -154,25 +218,28 @@ fn nearest_and_farthest(start: Offset, length: Side, size: Side) -> (Offset, Off
 fn Shape.trimmed(self, picture: Dimensions) -> Mask {
   claim is_trimmed(result, picture)
   claim every x: Int, y: Int {
-    if is_within(picture, x, y) { is_covered(result, x, y) == holds(self, x, y) }
+    if is_within(picture, x, y) {
+      strength_at(result, x, y) == strength_at(:inside(self), x, y)
+    }
   }
 
   (near_x, far_x) = nearest_and_farthest(@frame.left, @frame.width, picture.width)
   (near_y, far_y) = nearest_and_farthest(@frame.top, @frame.height, picture.height)
   prove every x: Int, y: Int {
     if is_within(picture, x, y) {
-      (if holds(self, x, y) { holds(self, near_x, near_y) })
-        and (if holds(self, far_x, far_y) { holds(self, x, y) })
+      depth_in(self, far_x, far_y) <= depth_in(self, x, y) <= depth_in(self, near_x, near_y)
     }
   } by {
     // So the nearest pixel decides whether the shape has any, and the farthest whether it has all.
-    holds_nearer(self, x, y, near_x, near_y)
-    holds_nearer(self, far_x, far_y, x, y)
+    holds_nearer(self, 0, x, y, near_x, near_y)
+    holds_nearer(self, @feather, far_x, far_y, x, y)
   }
 
-  if not @has(near_x, near_y) { return :nowhere }
-  if @has(far_x, far_y) { return :everywhere }
-  if @outline is :ellipse { return :inside(self) }
+  if not @has(0, near_x, near_y) { return :nowhere }
+  if @has(@feather, far_x, far_y) { return :everywhere }
+
+  // Cutting a soft rectangle's frame would move its fade.
+  if @outline is :ellipse or @feather > 0 { return :inside(self) }
 
   frame = @frame.clipped(picture) else panic("the rectangle has a pixel of the picture")
   :inside(Shape { outline: :rect, frame })
@@ -187,12 +254,13 @@ fn Mask.inverted(self) -> Mask {
   }
 }
 
-// The same pixels of a picture, said more simply: a mask that covers all or none of them loses its
-// shape, and a rectangle stops at the edges. Masks that differed only off the picture become equal.
+// The same strengths on a picture, said more simply: a mask that's 0 or 1 all over it loses its
+// shape, and a hard rectangle stops at the edges, so that two that differed only off it become
+// equal.
 pub fn Mask.trimmed(self, picture: Dimensions) -> Mask {
   claim is_trimmed(result, picture)
   claim every x: Int, y: Int {
-    if is_within(picture, x, y) { is_covered(result, x, y) == is_covered(self, x, y) }
+    if is_within(picture, x, y) { strength_at(result, x, y) == strength_at(self, x, y) }
   }
 
   match self {

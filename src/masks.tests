@@ -1,11 +1,15 @@
 import ./geometry { Orientation, max_side }
 
-// Draws a mask, with a slash between rows.
+// Draws a mask, with a slash between rows. A strength between 0 and 1 is shown by its numerator.
 fn drawn(mask: Mask, width: Side, height: Side) -> Text {
   rows = List.filled_by(height, y => {
     var row = ""
     for x in 0..width {
-      row.push(if mask.covers(x, y) { '#' } else { '.' })
+      row.add(match mask.strength(x, y) {
+        :zero => "."
+        :partial(fraction) => "{fraction.part}"
+        :full => "#"
+      })
     }
 
     row
@@ -25,9 +29,30 @@ test "a mask is the inside or the outside of its shape" {
   expect drawn(:inside(shape(:ellipse, 1, 1, 1, 1)), 3, 2) == ".../.#."
 }
 
+test "a soft edge fades inward from the frame, and the picture's edge plays no part" {
+  soft = Shape { ..shape(:rect, 1, -2, 6, 5), feather: 2 }
+  expect drawn(:inside(soft), 8, 4) == ".12##21./.122221./.111111./........"
+  expect drawn(:outside(soft), 8, 4) == "#21..12#/#211112#/#222222#/########"
+  expect drawn(:inside(Shape { ..shape(:ellipse, 0, 0, 7, 7), feather: 1 }), 4, 4)
+    == "..11/.1##/1###/1###"
+}
+
+test "a frame with nothing left holds nothing, so a small shape stays weak" {
+  small = Shape { ..shape(each(Outline.all), 0, 0, 3, 3), feather: each(2, 3, max_feather) }
+  expect drawn(:inside(small), 4, 3) == "111./121./111."
+  expect Mask.outside(small).strength(1, 1)
+    == :partial(Fraction { part: small.feather - 1, whole: small.feather + 1 })
+}
+
+test "a soft rectangle keeps its whole frame" {
+  mask = Mask.inside(Shape { ..shape(:rect, -1, -1, 10, 10), feather: 2 })
+  expect mask.trimmed(Dimensions { width: 3, height: 2 }) == mask
+}
+
 test "the largest ellipse is exact" {
   mask = Mask.inside(shape(:ellipse, 0, 0, max_side, max_side))
-  expect not mask.covers(146_446_608, 146_446_608) and mask.covers(146_446_609, 146_446_609)
+  expect mask.strength(146_446_608, 146_446_608) == :zero
+  expect mask.strength(146_446_609, 146_446_609) == :full
 }
 
 test "a mask follows a crop and a turn, and comes back" {
@@ -48,7 +73,8 @@ test "a shape that's carried out of range has left the picture" {
 
 test "a mask that covers all or none of a picture loses its shape, and no other does" {
   picture = Dimensions { width: 3, height: 2 }
-  drawn_shape = shape(each(Outline.all), each(-5..4), each(-4..3), each(1, 2, 7, 8), each(1, 4, 7))
+  hard = shape(each(Outline.all), each(-5..4), each(-4..3), each(1, 2, 7, 8), each(1, 4, 7))
+  drawn_shape = Shape { ..hard, feather: each(0..3) }
   mask = if each(true, false) { Mask.inside(drawn_shape) } else { Mask.outside(drawn_shape) }
   trimmed = mask.trimmed(picture)
   expect drawn(trimmed, 3, 2) == drawn(mask, 3, 2)

@@ -3,11 +3,11 @@ part proofs/optimizer
 
 import ./grids { Grid, spent_on }
 import ./geometry { Dimensions, Rect, View, is_within, shown_at }
-import ./masks { is_covered, is_trimmed }
-import ./color { Change, Pixel, composed, is_idle }
+import ./masks { has_feather, is_trimmed }
+import ./color { Pixel, composed, is_idle }
 import ./recipes {
-  Correction, Recipe, Step, changes_at, color_after, geometry_lines, mixes_fed, origin, size_after,
-  times_named,
+  Correction, Dose, Recipe, Step, changes_at, color_after, dose_at, geometry_lines, mixes_fed,
+  origin, size_after, times_named,
 }
 import ./workload { Task, covered_in, covers_no_more, reach, view_keeps_count, work_of }
 
@@ -19,7 +19,7 @@ pub spec fn does_no_more_work(a: Recipe, b: Recipe) -> Bool {
 }
 
 // Says that each pixel of the two results comes from the same place in the scan, and is touched by
-// the same corrections in the same order.
+// the same corrections, at the same strengths and in the same order.
 spec fn has_same_coverage(a: Recipe, b: Recipe) -> Bool {
   a.scan_size == b.scan_size and a.final_size == b.final_size and every x: Int, y: Int {
     if is_within(a.final_size, x, y) {
@@ -52,14 +52,9 @@ pub spec fn names_lines_of(a: [Step], b: [Step]) -> Bool {
 // A correction whose mask is in the scan's coordinates, where no crop or turn can disturb it.
 data Pinned { correction: Correction, lines: List<Int> }
 
-spec fn pinned_at(pinned: [Pinned], place: (Int, Int)) -> [Change] {
+spec fn pinned_at(pinned: [Pinned], place: (Int, Int)) -> [Dose] {
   last = pinned.last() else return []
-  earlier = pinned_at(pinned[..pinned.size - 1], place)
-  if is_covered(last.correction.mask, place.0, place.1) {
-    earlier + [last.correction.change]
-  } else {
-    earlier
-  }
+  pinned_at(pinned[..pinned.size - 1], place) + dose_at(last.correction, place.0, place.1)
 }
 
 spec fn times_pinned(pinned: [Pinned], line: Int) -> Int {
@@ -146,7 +141,7 @@ fn crop_first(recipe: Recipe) -> Recipe {
 }
 
 // Says that two runs of changes feed the same colors to the same mixes, and end on the same color.
-spec fn act_alike(a: [Change], b: [Change]) -> Bool {
+spec fn act_alike(a: [Dose], b: [Dose]) -> Bool {
   every color: Pixel {
     color_after(a, color) == color_after(b, color) and mixes_fed(a, color) == mixes_fed(b, color)
   }
@@ -168,9 +163,10 @@ spec fn are_tones_on_one_mask(a: Step, b: Step) -> Bool {
     and first.change is not :mix(_)
     and second.change is not :mix(_)
     and first.mask == second.mask
+    and not has_feather(first.mask)
 }
 
-// Says that every tone change does something, and that no two in a row have the same mask.
+// Says that every tone change does something, and that no two in a row have the same hard mask.
 pub spec fn is_fused(steps: [Step]) -> Bool {
   (every step in steps {
     if step.action is :correct(correction) { not is_idle(correction.change) }
@@ -178,7 +174,10 @@ pub spec fn is_fused(steps: [Step]) -> Bool {
 }
 
 fn can_fuse(first: Correction, second: Correction) -> Bool {
-  first.change.is_tone() and second.change.is_tone() and first.mask == second.mask
+  first.change.is_tone()
+    and second.change.is_tone()
+    and first.mask == second.mask
+    and not first.mask.is_soft()
 }
 
 // Adds a correction to a recipe, as part of its last step if the two can be fused.
@@ -196,8 +195,7 @@ fn add_fused(edit recipe: Recipe, correction: Correction, lines: [Int]) {
     origin(recipe.steps, x, y) == origin(old recipe.steps, x, y)
       and act_alike(
         changes_at(recipe.steps, x, y),
-        changes_at(old recipe.steps, x, y)
-          + if is_covered(correction.mask, x, y) { [correction.change] } else { [] },
+        changes_at(old recipe.steps, x, y) + dose_at(correction, x, y),
       )
   }
 

@@ -108,6 +108,7 @@ test "there's nothing left to shorten" (choices: List<Choice>) {
       expect before.change is :mix(_)
         or correction.change is :mix(_)
         or before.mask != correction.mask
+        or correction.mask.is_soft()
     }
   }
 }

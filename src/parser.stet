@@ -3,7 +3,7 @@ import ./color {
   Change, Channel, Factor, Gamma, Knot, Knots, Levels, Mix, Number, Table, Tables, Tone, Weights,
 }
 import ./geometry { Dimensions, Orientation, Rect, View, max_side }
-import ./masks { Mask, Outline, Shape }
+import ./masks { Mask, Outline, Shape, max_feather }
 import ./recipes { Action, Correction, Recipe, Step }
 
 // The recipe is wrong, whatever scan it's used on.
@@ -219,12 +219,15 @@ fn Line.change(edit self, catalog: Catalog) -> Change {
 
 fn Line.shape(edit self) -> Shape {
   outline = @next("rect or ellipse", word => Outline.from_name(word))
-  Shape { outline, frame: @rect(-max_side) }
+  frame = @rect(-max_side)
+  feather = if @accept("feather") { @integer("a feather", 0, max_feather) } else { 0 }
+  Shape { outline, frame, feather }
 }
 
 fn Line.mask(edit self) -> Mask {
   if @accept("inside") { return :inside(@shape()) }
   if @accept("outside") { return :outside(@shape()) }
+  if @peek() == "feather" { fail @expected("a mask to soften") }
   :everywhere
 }
 

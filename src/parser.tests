@@ -62,6 +62,34 @@ test "a mask may hang over the edge" {
     == [:correct(Correction { change: :tone(:invert, :green), mask: :outside(shape) })]
 }
 
+test "a mask may end with a feather, and 0 is a hard edge" {
+  frame = Rect { left: 0, top: 1, width: 2, height: 3 }
+  mask = Mask.inside(Shape { outline: :rect, frame, feather: 1_000_000 })
+  expect actions("grayscale inside rect 0 1 2 3 feather 1000000")
+    == [:correct(Correction { change: :mix(grayscale), mask })]
+  expect actions("invert outside rect 0 1 2 3 feather 0") == actions("invert outside rect 0 1 2 3")
+}
+
+test "a feather needs a mask, and one whole number in range" {
+  text = each(
+    "invert inside rect 0 0 4 4 feather",
+    "invert inside rect 0 0 4 4 feather 1000001",
+    "invert inside rect 0 0 4 4 feather 1.5",
+    "invert inside rect 0 0 4 4 feather 1 feather 1",
+    "invert feather 1 inside rect 0 0 4 4",
+    "grayscale feather 0",
+    "lookup t feather 2",
+    "crop 0 0 4 4 feather 2",
+    "feather 2",
+  )
+  expect parse("table t 0..255\n{text}", size) fails Mistake { line: 2, .. }
+}
+
+test "a table may still be named feather" {
+  expect actions("table feather 255..0\nlookup feather feather feather")
+    == actions("table t 255..0\nlookup t")
+}
+
 test "a mistake says what was expected" {
   expect mistake_in("invert\nblur 3")
     == "2: expected a step, such as crop, turn, flip, curve or mix, but found 'blur'"

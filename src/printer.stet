@@ -1,7 +1,7 @@
 // Writes a recipe as text that the parser reads back: the steps first, and then their tables.
 import ./color { Change, Factor, Table, Tone, Weights }
 import ./geometry { Dimensions, Rect, View }
-import ./masks { Mask }
+import ./masks { Mask, Shape }
 import ./parser
 import ./recipes { Action, Recipe }
 
@@ -57,12 +57,17 @@ fn change_text(change: Change, edit names: Names) -> Text {
   }
 }
 
+fn shape_text(shape: Shape) -> Text {
+  hard = "{shape.outline.name} {rect_text(shape.frame)}"
+  if shape.feather == 0 { hard } else { "{hard} feather {shape.feather}" }
+}
+
 fn mask_text(mask: Mask) -> Text {
   match mask {
     :everywhere => ""
     :nowhere => panic("neither the parser nor the optimizer leaves a mask of nothing")
-    :inside(shape) => " inside {shape.outline.name} {rect_text(shape.frame)}"
-    :outside(shape) => " outside {shape.outline.name} {rect_text(shape.frame)}"
+    :inside(shape) => " inside {shape_text(shape)}"
+    :outside(shape) => " outside {shape_text(shape)}"
   }
 }
 

@@ -1,8 +1,8 @@
 // A recipe for scans of one size, and what it means. The spec functions here are the model that
 // both the optimizer and the code that applies a recipe are proved against.
-import ./color { Change, Mix, Pixel }
+import ./color { Change, Pixel, Strength }
 import ./geometry { Dimensions, View, shown_at }
-import ./masks { Mask, is_covered }
+import ./masks { Mask, strength_at }
 
 pub data Correction { change: Change, mask: Mask }
 
@@ -43,30 +43,37 @@ pub spec fn origin(steps: [Step], x: Int, y: Int) -> (Int, Int) {
   }
 }
 
+// A change, and how much of it one pixel gets.
+pub data Dose { change: Change, strength: Strength }
+
+// What a correction does to the pixel at (x, y), which is nothing at strength 0.
+pub spec fn dose_at(correction: Correction, x: Int, y: Int) -> [Dose] {
+  strength = strength_at(correction.mask, x, y)
+  if strength is :zero { [] } else { [Dose { change: correction.change, strength }] }
+}
+
 // The changes that are made to the pixel that ends up at (x, y), in order.
-pub spec fn changes_at(steps: [Step], x: Int, y: Int) -> [Change] {
+pub spec fn changes_at(steps: [Step], x: Int, y: Int) -> [Dose] {
   last = steps.last() else return []
   earlier = steps[..steps.size - 1]
   match last.action {
     :remap(view) => changes_at(earlier, shown_at(view, x, y).0, shown_at(view, x, y).1)
-    :correct(correction) if is_covered(correction.mask, x, y) =>
-      changes_at(earlier, x, y) + [correction.change]
-    :correct(_) => changes_at(earlier, x, y)
+    :correct(correction) => changes_at(earlier, x, y) + dose_at(correction, x, y)
   }
 }
 
 // The color that's left after making each change in turn.
-pub spec fn color_after(changes: [Change], color: Pixel) -> Pixel {
+pub spec fn color_after(changes: [Dose], color: Pixel) -> Pixel {
   last = changes.last() else return color
-  last.apply(color_after(changes[..changes.size - 1], color))
+  last.change.apply_at(last.strength, color_after(changes[..changes.size - 1], color))
 }
 
 // Each mix among the changes, in order, with the color that it's fed.
-pub spec fn mixes_fed(changes: [Change], color: Pixel) -> [(Mix, Pixel)] {
+pub spec fn mixes_fed(changes: [Dose], color: Pixel) -> [(Dose, Pixel)] {
   last = changes.last() else return []
   earlier = changes[..changes.size - 1]
   mixes_fed(earlier, color)
-    + if last is :mix(mix) { [(mix, color_after(earlier, color))] } else { [] }
+    + if last.change is :mix(_) { [(last, color_after(earlier, color))] } else { [] }
 }
 
 // How many times the steps say that they came from a line.

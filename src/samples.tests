@@ -12,6 +12,15 @@ pub type MaskChoice =
   | everywhere
   | as_before
   | shaped(is_inside: Bool, Outline, left: Near, top: Near, width: Small, height: Small)
+  | soft(
+    is_inside: Bool,
+    Outline,
+    left: Near,
+    top: Near,
+    width: Small,
+    height: Small,
+    feather: Small,
+  )
 
 pub type Choice =
   | crop(left: Small, top: Small, width: Small, height: Small)
@@ -52,6 +61,12 @@ fn correction_of(change: Change, choice: MaskChoice, edit mask: Mask) -> Action 
     :as_before => {}
     :shaped(is_inside, outline, left, top, width, height) => {
       shape = Shape { outline, frame: Rect { left, top, width, height } }
+      mask = if is_inside { :inside(shape) } else { :outside(shape) }
+    }
+    :soft(is_inside, outline, left, top, width, height, feather) => {
+      // The frame grows with the feather, so that the middle often reaches full strength.
+      frame = Rect { left, top, width: width + feather, height: height + feather }
+      shape = Shape { outline, frame, feather }
       mask = if is_inside { :inside(shape) } else { :outside(shape) }
     }
   }
