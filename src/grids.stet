@@ -67,11 +67,20 @@ fn correct_row(edit row: [Pixel], y: Int, left: Int, right: Int, correction: Cor
   claim result == covered_in_row(correction.mask, y, left, right)
 
   var covered = 0
-  for x in left..right {
-    strength = correction.mask.strength(x, y)
-    if strength is not :zero {
-      row[x] = correction.change.apply_at(strength, row[x])
-      covered += 1
+  if correction.mask.is_soft() {
+    for x in left..right {
+      if correction.mask.covers(x, y) {
+        row[x] = correction.change.apply_at(correction.mask.strength(x, y), row[x])
+        covered += 1
+      }
+    }
+  } else {
+    // The loop above would give the same pixels, but take up to twice as long as this one.
+    for x in left..right {
+      if correction.mask.covers(x, y) {
+        row[x] = correction.change.apply(row[x])
+        covered += 1
+      }
     }
   }
 

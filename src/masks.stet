@@ -130,6 +130,17 @@ pub fn Mask.strength(self, x: Offset, y: Offset) -> Strength {
   }
 }
 
+pub fn Mask.covers(self, x: Offset, y: Offset) -> Bool {
+  claim result == is_covered(self, x, y)
+
+  match self {
+    :everywhere => true
+    :nowhere => false
+    :inside(shape) => shape.has(0, x, y)
+    :outside(shape) => not shape.has(shape.feather, x, y)
+  }
+}
+
 pub fn Mask.is_soft(self) -> Bool {
   claim result == has_feather(self)
 

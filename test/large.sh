@@ -25,6 +25,11 @@ grep -q 'both recipes make the same 3400 x 5000 pixels' out
 "$PROGRAM" apply recipe scan.ppm > repaired.ppm
 [ "$(wc -c < repaired.ppm)" -eq $((17 + 3400 * 5000 * 3)) ]
 
+# This takes about 2 seconds. Trying each of the 1,001 ellipses would take far longer.
+echo 'gain 0.7 outside ellipse 0 0 6000 4000 feather 1000' > vignette
+timeout 20 "$PROGRAM" apply vignette scan.ppm > repaired.ppm
+[ "$(wc -c < repaired.ppm)" -eq $((17 + 6000 * 4000 * 3)) ]
+
 for _ in $(seq 12500); do printf 'gain 1.01\nturn left\nbrightness -1\nflip vertical\n'; done > long
 "$PROGRAM" shorten long 6000 4000 > out
 grep -q 'Shortened from 50,000 steps to 1\.' out
