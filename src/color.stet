@@ -275,6 +275,31 @@ pub fn Change.is_neutral_tone(self) -> Bool {
   true
 }
 
+pub spec fn is_altered_by(change: Change, channel: Channel) -> Bool {
+  any pixel: Pixel {
+    level_of(change.apply(pixel), channel) != level_of(pixel, channel)
+  }
+}
+
+// Whether a tone change moves any level of this channel, however it's written.
+pub fn Change.alters(self, channel: Channel) -> Bool {
+  require @is_tone()
+  claim result == is_altered_by(self, channel)
+
+  for level in 0..256 {
+    pixel = @apply(gray(u8(level)))
+    answer = match channel {
+      :red => pixel.red
+      :green => pixel.green
+      :blue => pixel.blue
+    }
+
+    if answer != level { return true }
+  }
+
+  false
+}
+
 // A change that should only lighten or darken never turns the order of two levels around, as it
 // would if a highlight wrapped past white.
 pub proof fn highlights_stay_lighter(tone: Tone, dark: u8, light: u8) {

@@ -187,6 +187,30 @@ test "a soft mask moves whole, unless its strength is 0 or 1 on all that's kept"
   })
 }
 
+test "a stain's soft red and blue corrections become one lookup" with scenarios {
+  steps = """
+    invert on red inside ellipse 1 1 6 4 feather 1
+    invert on blue inside ellipse 1 1 6 4 feather 1
+    invert on red inside ellipse 1 1 6 4 feather 1
+    invert on green inside ellipse 1 1 6 4 feather 2
+    invert on red inside ellipse 1 1 6 4 feather 0
+    invert on blue inside ellipse 1 1 6 4
+    """
+  with_tool(() => {
+    expect shortened(steps) == printing([
+      "# Shortened from 6 steps to 4.",
+      "size 8 6",
+      "lookup t1 t2 t1 inside ellipse 1 1 6 4 feather 1        # lines 1-2",
+      "invert on red inside ellipse 1 1 6 4 feather 1          # line 3",
+      "invert on green inside ellipse 1 1 6 4 feather 2        # line 4",
+      "lookup t1 t2 t1 inside ellipse 1 1 6 4                  # lines 5-6",
+      "",
+      "table t1 255..0",
+      "table t2 0..255",
+    ])
+  })
+}
+
 test "a wrong feather is refused with its line" with scenarios {
   with_tool(() => {
     expect shortened("invert\nbrightness 10 feather 2\n")

@@ -4,7 +4,7 @@ part proofs/optimizer
 import ./grids { Grid, spent_on }
 import ./geometry { Dimensions, Rect, View, is_within, shown_at }
 import ./masks { has_feather, is_trimmed }
-import ./color { Pixel, composed, is_idle }
+import ./color { Change, Channel, Pixel, composed, is_altered_by, is_idle }
 import ./recipes {
   Correction, Dose, Recipe, Step, changes_at, color_after, dose_at, geometry_lines, mixes_fed,
   origin, size_after, times_named,
@@ -157,27 +157,37 @@ pub spec fn is_equivalent(a: [Step], b: [Step], size: Dimensions) -> Bool {
   }
 }
 
-spec fn are_tones_on_one_mask(a: Step, b: Step) -> Bool {
+spec fn are_fusable(a: Step, b: Step) -> Bool {
   a.action is :correct(first)
     and b.action is :correct(second)
     and first.change is not :mix(_)
     and second.change is not :mix(_)
     and first.mask == second.mask
-    and not has_feather(first.mask)
+    and not (has_feather(first.mask) and share_a_channel(first.change, second.change))
 }
 
-// Says that every tone change does something, and that no two in a row have the same hard mask.
+spec fn share_a_channel(a: Change, b: Change) -> Bool {
+  any channel: Channel { is_altered_by(a, channel) and is_altered_by(b, channel) }
+}
+
+// Says that every tone change does something, and that no two in a row have the same mask, unless
+// it's soft and there's a channel that they both change.
 pub spec fn is_fused(steps: [Step]) -> Bool {
   (every step in steps {
     if step.action is :correct(correction) { not is_idle(correction.change) }
-  }) and every at in 1..steps.size { not are_tones_on_one_mask(steps[at - 1], steps[at]) }
+  }) and every at in 1..steps.size { not are_fusable(steps[at - 1], steps[at]) }
 }
 
 fn can_fuse(first: Correction, second: Correction) -> Bool {
-  first.change.is_tone()
-    and second.change.is_tone()
-    and first.mask == second.mask
-    and not first.mask.is_soft()
+  if not (first.change.is_tone() and second.change.is_tone() and first.mask == second.mask) {
+    return false
+  }
+
+  // A soft edge blends after each step, so a channel that both change would be blended twice.
+  not first.mask.is_soft()
+    or not Channel.all.any(
+      channel => first.change.alters(channel) and second.change.alters(channel)
+    )
 }
 
 // Adds a correction to a recipe, as part of its last step if the two can be fused.
@@ -213,6 +223,9 @@ fn add_fused(edit recipe: Recipe, correction: Correction, lines: [Int]) {
     if step.action is :remap(_) { (old recipe.steps).has(step) }
   }
 
+  // With any other mask, a neutral tone change joins its neighbor, if it has one.
+  if correction.mask.is_soft() and correction.change.is_neutral_tone() { return }
+
   var change = correction.change, all_lines = List<Int>()
   if recipe.steps.last()?.action is some(:correct(last)) and can_fuse(last, correction) {
     change = composed(last.change, change)
@@ -224,7 +237,7 @@ fn add_fused(edit recipe: Recipe, correction: Correction, lines: [Int]) {
   recipe.add(Step { action: :correct(Correction { ..correction, change }), lines: all_lines })
 }
 
-// Makes one lookup of each run of tone changes that have the same mask.
+// Makes one lookup of each run of tone changes that can be fused.
 fn fuse_tones(recipe: Recipe) -> Recipe {
   proved require is_cropped_first(recipe)
   claim result.scan_size == recipe.scan_size and result.final_size == recipe.final_size

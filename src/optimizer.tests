@@ -2,7 +2,7 @@ import ./color { gray }
 import ./geometry { Rect }
 import ./masks { Mask, Shape }
 import ./recipes { Action }
-import ./samples { Choice, Small, recipe_of, scan_of }
+import ./samples { Choice, MaskChoice, Small, recipe_of, scan_of }
 
 const size = Dimensions { width: 8, height: 6 }
 
@@ -80,6 +80,40 @@ test "a mix that touches one kept pixel still separates tone changes" {
     == [[4], [1], [2], [3]]
 }
 
+const soft = MaskChoice.soft(true, :ellipse, 1, 1, 5, 3, 1)
+
+fn softly(only: Channel?) -> Choice { :tone(:invert, only, soft) }
+
+test "soft tone changes fuse going down the recipe, until a channel would be changed twice" {
+  expect lines_of([softly(:red), softly(:blue), softly(:green)]) == [[1, 2, 3]]
+  expect lines_of([softly(:red), softly(:blue), softly(:red), softly(:green)]) == [[1, 2], [3, 4]]
+  expect lines_of([softly(none), softly(none)]) == [[1], [2]]
+  expect lines_of([softly(:red), :mix(1, soft), softly(:blue)]) == [[1], [2], [3]]
+}
+
+test "soft tone changes stay apart if their side, shape or feather differs" {
+  other = each(
+    MaskChoice.soft(false, :ellipse, 1, 1, 5, 3, 1),
+    MaskChoice.soft(true, :rect, 1, 1, 5, 3, 1),
+    MaskChoice.soft(true, :ellipse, 1, 1, 4, 2, 2),
+    MaskChoice.shaped(true, :ellipse, 1, 1, 6, 4),
+  )
+  expect lines_of([softly(:red), :tone(:invert, :blue, other)]) == [[1], [2]]
+}
+
+test "a soft tone change that does nothing is left out, and neither joins nor separates others" {
+  idle = Choice.tone(:gain(1.0001), none, soft)
+  expect lines_of([softly(:red), idle]) == [[1]]
+  expect lines_of([idle, softly(:red), idle, softly(:blue)]) == [[2, 4]]
+  expect lines_of([dim, idle, dim]) == [[1, 3]]
+}
+
+test "a tone change that has lost its soft mask fuses like any other, even if it does nothing" {
+  all_over = MaskChoice.soft(false, :rect, 8, 0, 1, 1, 5)
+  expect lines_of([dim, :tone(:gain(each(1, 2)), none, all_over)]) == [[1, 2]]
+  expect lines_of([:tone(:invert, none, all_over), :tone(:invert, none, all_over)]) == []
+}
+
 test "the shorter recipe makes the same pixels, with no more work" (
   width: Small,
   height: Small,
@@ -108,7 +142,10 @@ test "there's nothing left to shorten" (choices: List<Choice>) {
       expect before.change is :mix(_)
         or correction.change is :mix(_)
         or before.mask != correction.mask
-        or correction.mask.is_soft()
+        or (correction.mask.is_soft()
+          and Channel.all.any(
+            each => before.change.alters(each) and correction.change.alters(each)
+          ))
     }
   }
 }

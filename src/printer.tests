@@ -32,6 +32,15 @@ test "the steps come first, with the lines that they came from, and then the tab
   ]
 }
 
+test "a soft lookup only changes the channels whose tables move a level" {
+  mask = "outside rect 1 1 9 9 feather 2"
+  tables = "table a 255..0\ntable same 0..255\ntable nearly 0..254 254"
+  expect shortened("lookup a same a {mask}\ninvert on green {mask}\n{tables}")[1]
+    == "lookup t1 {mask} # lines 1-2"
+  expect shortened("lookup a nearly a {mask}\ninvert on green {mask}\n{tables}")[2]
+    == "invert on green {mask} # line 2"
+}
+
 test "a turn with no crop is printed alone" {
   expect shortened("turn right\nflip horizontal") == ["size 8 6", "flip diagonal # lines 1-2"]
 }
