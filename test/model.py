@@ -13,6 +13,7 @@ from reference import CHANNELS, TURNS, apply, footprints, read_recipe, work
 
 rng = random.Random(1)
 MAX_SIDE = 1_000_000_000
+MAX_FEATHER = 1_000_000
 
 
 def decimal(low, high):
@@ -92,9 +93,15 @@ def random_mask():
     side, outline = rng.choice(["inside", "outside"]), rng.choice(["rect", "ellipse"])
     left, top = rng.randint(-4, 8), rng.randint(-4, 8)
     width, height = rng.randint(1, 14), rng.randint(1, 14)
+    feather = rng.choice([0, 1, 1, 2, 3, 7, MAX_FEATHER])
     if rng.random() < 0.2:
         left, top, width, height = huge_frame()
-    return f" {side} {outline} {left} {top} {width} {height}"
+    elif feather == MAX_FEATHER and rng.random() < 0.5:  # The picture is deep in the fade.
+        margin = rng.choice([MAX_FEATHER // 2, MAX_FEATHER])
+        left, top = left - margin, top - margin
+        width, height = width + 2 * margin, height + 2 * margin
+    edge = rng.choice(["", f" feather {feather}"])
+    return f" {side} {outline} {left} {top} {width} {height}{edge}"
 
 
 def random_recipe(width, height):
@@ -121,6 +128,22 @@ def random_recipe(width, height):
     for name, levels in TABLES.items():
         lines.insert(rng.randint(0, len(lines)), f"table {name} {levels}")
     return "\n".join(lines)
+
+
+def random_stain():
+    """Returns corrections on one soft mask, mostly of single channels, so that many can fuse."""
+    side, outline = rng.choice(["inside", "outside"]), rng.choice(["rect", "ellipse"])
+    mask = f"{side} {outline} 1 -1 6 7 feather {rng.randint(1, 3)}"
+    lines = [
+        rng.choice([
+            *(f"{random_tone()} on {name} {mask}" for name in CHANNELS * 2),
+            f"lookup {' '.join(rng.choices(['same', 'same', 'noise'], k=3))} {mask}",
+            f"{random_change(is_harsh=False)} {mask}",
+            "flip horizontal",
+        ])
+        for _ in range(rng.randint(2, 8))
+    ]
+    return "\n".join(lines + [f"table {name} {levels}" for name, levels in TABLES.items()])
 
 
 def random_scan(width, height):
@@ -194,6 +217,24 @@ def as_values(words):
     return [float(word) if re.fullmatch(r"[-+.\d]+", word) else word for word in words]
 
 
+def changed_channels(step):
+    return {at for v in range(256) for at, new in enumerate(step.change((v, v, v))) if new != v}
+
+
+def check_soft_step(step, sources, previous):
+    """Checks a shorter step that has a soft mask, given its lines and the step before it."""
+    for source in sources:
+        assert (source.mask.side, source.mask.feather) == (step.mask.side, step.mask.feather)
+        assert {source.mask.width, source.mask.height} == {step.mask.width, step.mask.height}
+    if step.words[0] == "mix":
+        return
+
+    channels = [changed_channels(source) for source in sources]
+    assert all(channels) and sum(map(len, channels)) == len(set().union(*channels))
+    if previous and previous.mask == step.mask and previous.words[0] != "mix":
+        assert changed_channels(previous) & channels[0]
+
+
 def check_notes(listing, original, shorter, scan):
     """Checks what the printed comments say became of each of the original's lines."""
     text, size = listing.split("\n"), (len(scan[0]), len(scan))
@@ -211,12 +252,17 @@ def check_notes(listing, original, shorter, scan):
     assert apply(rest, scan) == apply(original, scan)
 
     before, after = footprints(original, *size), footprints(shorter, *size)
-    for step, lines in zip(shorter, sources):
+    for previous, step, lines in zip([None, *shorter], shorter, sources):
         if step.move:
             assert step is shorter[0] and lines == [each.line for each in original if each.move]
             continue
 
-        assert after[step.line] and all(before[line] == after[step.line] for line in lines)
+        assert all(before[line] == after[step.line] for line in lines)
+        strengths = set(after[step.line].values())
+        assert strengths != {0} and (step.mask is None) == (strengths == {1})
+        if step.mask and step.mask.feather:
+            check_soft_step(step, [by_line[line] for line in lines], previous)
+
         if len(lines) > 1:
             assert step.words[0] == "lookup"
         elif by_line[lines[0]].words[0] not in ("lookup", "grayscale"):
@@ -287,9 +333,12 @@ def cases():
     for weights in HARSH_WEIGHTS:
         yield f"mix {weights}  0 1 0  {weights}", near_grays
 
-    for _ in range(600):
+    for _ in range(900):
         size = rng.randint(1, 14), rng.randint(1, 14)
         yield random_recipe(*size), random_scan(*size)
+
+    for _ in range(80):
+        yield random_stain(), random_scan(8, 6)
 
 
 for recipe, scan in cases():

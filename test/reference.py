@@ -3,6 +3,7 @@
 It shares nothing with the program, so it sees a slip that the printer and the parser both make.
 It only has to read recipes that are right.
 """
+import bisect
 import functools
 import math
 from collections import namedtuple
@@ -12,7 +13,7 @@ CHANNELS = ["red", "green", "blue"]
 
 # Geometry has a `move`, which takes rows to rows. A correction has a `change` and maybe a `mask`.
 Step = namedtuple("Step", "line words move change mask", defaults=[None, None, None])
-Mask = namedtuple("Mask", "side outline left top width height")
+Mask = namedtuple("Mask", "side outline left top width height feather")
 
 
 def level(exact):
@@ -102,7 +103,8 @@ def read_step(line, words, tables):
 
     mask = None
     if "inside" in words or "outside" in words:
-        words, mask = words[:-6], Mask(*words[-6:-4], *map(int, words[-4:]))
+        words, feather = (words[:-2], int(words[-1])) if words[-2] == "feather" else (words, 0)
+        words, mask = words[:-6], Mask(*words[-6:-4], *map(int, words[-4:]), feather)
     return Step(line, words, change=read_change(words, tables), mask=mask)
 
 
@@ -137,13 +139,32 @@ def read_recipe(text):
     return size, [read_step(line, words, tables) for line, words in lines]
 
 
-def covers(mask, x, y):
+def holds(mask, inset, x, y):
+    """Whether the mask's outline holds a pixel, once its frame is drawn in by `inset`."""
+    width, height = mask.width - 2 * inset, mask.height - 2 * inset
+    if width <= 0 or height <= 0:
+        return False
+    across = Fraction(2 * (x - mask.left - inset) + 1, width) - 1
+    down = Fraction(2 * (y - mask.top - inset) + 1, height) - 1
+    return (max(abs(across), abs(down)) if mask.outline == "rect" else across**2 + down**2) <= 1
+
+
+@functools.lru_cache(10_000)
+def strength(mask, x, y):
     if mask is None:
-        return True
-    across = Fraction(2 * (x - mask.left) + 1, mask.width) - 1
-    down = Fraction(2 * (y - mask.top) + 1, mask.height) - 1
-    reach = {"rect": max(abs(across), abs(down)), "ellipse": across**2 + down**2}[mask.outline]
-    return (reach <= 1) == (mask.side == "inside")
+        return 1
+    insets = range(mask.feather + 1)
+    if mask.feather <= 100:
+        held = sum(holds(mask, inset, x, y) for inset in insets)
+    else:  # There are too many shapes to try them all.
+        held = bisect.bisect(insets, False, key=lambda inset: not holds(mask, inset, x, y))
+    share = Fraction(held, len(insets))
+    return share if mask.side == "inside" else 1 - share
+
+
+def corrected(step, pixel, x, y):
+    share = strength(step.mask, x, y)
+    return tuple(level(old + (new - old) * share) for old, new in zip(pixel, step.change(pixel)))
 
 
 def apply(steps, rows):
@@ -152,7 +173,7 @@ def apply(steps, rows):
             rows = step.move(rows)
         else:
             rows = [
-                [step.change(old) if covers(step.mask, x, y) else old for x, old in enumerate(row)]
+                [corrected(step, pixel, x, y) for x, pixel in enumerate(row)]
                 for y, row in enumerate(rows)
             ]
 
@@ -163,7 +184,7 @@ def is_tested(mask, x, y):
     """An `inside` mask is only tested within its frame."""
     if mask is None:
         return False
-    return mask.side == "outside" or covers(mask._replace(outline="rect"), x, y)
+    return mask.side == "outside" or holds(mask._replace(outline="rect"), 0, x, y)
 
 
 def work(steps, width, height):
@@ -177,23 +198,23 @@ def work(steps, width, height):
         else:
             places = [(x, y) for x in range(width) for y in range(height)]
             title = "pixels mixed" if step.words[0] in ("mix", "grayscale") else "pixels toned"
-            counts[title] += sum(covers(step.mask, *place) for place in places)
+            counts[title] += sum(strength(step.mask, *place) > 0 for place in places)
             counts["mask tests"] += sum(is_tested(step.mask, *place) for place in places)
 
     return {"steps": len(steps), **counts, "all work": sum(counts.values())}
 
 
 def footprints(steps, width, height):
-    """For each correction's line, the pixels of the scan that it touches and that are kept."""
+    """For each correction's line, its strength on each pixel of the scan that's kept."""
     rows, touched = [[(x, y) for x in range(width)] for y in range(height)], {}
     for step in steps:
         if step.move:
             rows = step.move(rows)
         else:
             touched[step.line] = {
-                place for y, row in enumerate(rows) for x, place in enumerate(row)
-                if covers(step.mask, x, y)
+                place: strength(step.mask, x, y)
+                for y, row in enumerate(rows) for x, place in enumerate(row)
             }
 
     kept = {place for row in rows for place in row}
-    return {line: places & kept for line, places in touched.items()}
+    return {line: {place: shares[place] for place in kept} for line, shares in touched.items()}
