@@ -1,5 +1,6 @@
 // What a step can do to one pixel. Every step rounds its own answer to the nearest level, with
 // halves going up, and clips it to 0 to 255.
+part proofs/color
 
 pub data Pixel { red: u8, green: u8, blue: u8 }
 
@@ -287,6 +288,10 @@ pub fn Change.alters(self, channel: Channel) -> Bool {
   claim result == is_altered_by(self, channel)
 
   for level in 0..256 {
+    invariant every tried: u8 {
+      if tried < level { level_of(@apply(gray(tried)), channel) == tried }
+    }
+
     pixel = @apply(gray(u8(level)))
     answer = match channel {
       :red => pixel.red
@@ -297,7 +302,15 @@ pub fn Change.alters(self, channel: Channel) -> Bool {
     if answer != level { return true }
   }
 
+  prove every pixel: Pixel {
+    level_of(@apply(pixel), channel) == level_of(@apply(gray(level_of(pixel, channel))), channel)
+  }
+
   false
+}
+
+pub spec fn share_a_channel(a: Change, b: Change) -> Bool {
+  any channel: Channel { is_altered_by(a, channel) and is_altered_by(b, channel) }
 }
 
 // A change that should only lighten or darken never turns the order of two levels around, as it

@@ -1,4 +1,6 @@
 // How strongly a correction touches each pixel, and how that's carried through the geometry.
+part proofs/masks
+
 import ./color { Fraction, Strength }
 import ./geometry { Dimensions, Offset, Rect, Side, View, is_within, shown_at }
 
@@ -20,6 +22,7 @@ spec fn distance(at: Int, start: Int, length: Int) -> Int {
 }
 
 spec fn is_in_ellipse(across: Int, down: Int, width: Int, height: Int) -> Bool {
+  opaque
   (across * height) * (across * height) + (down * width) * (down * width)
     <= (width * height) * (width * height)
 }
@@ -41,6 +44,10 @@ spec fn depth_in(shape: Shape, x: Int, y: Int) -> Int {
   opaque
 
   claim 0 <= result <= shape.feather + 1
+  claim (result > 0) == holds(shape, 0, x, y)
+      and (result > shape.feather) == holds(shape, shape.feather, x, y) by {
+    first_outlines_hold(shape, x, y, shape.feather + 1)
+  }
 
   range_list(0, shape.feather + 1).sum(inset => Int(holds(shape, inset, x, y)))
 }
@@ -105,7 +112,10 @@ fn Shape.depth(self, x: Offset, y: Offset) -> Int {
 
   var low = 0, high = @feather + 1
   while low < high {
+    invariant 0 <= low <= depth_in(self, x, y) <= high <= @feather + 1
+
     middle = (low + high) / 2
+    proof depth_decides(self, middle, x, y)
     if @has(middle, x, y) { low = middle + 1 } else { high = middle }
   }
 
@@ -173,6 +183,11 @@ pub fn Mask.before(self, view: View, picture: Dimensions) -> Mask {
     if is_within(view.size(), x, y) {
       strength_at(result, shown_at(view, x, y).0, shown_at(view, x, y).1) == strength_at(self, x, y)
     }
+  } by {
+    (column, row) = shown_at(view, x, y)
+    if self is :inside(shape) | :outside(shape) and view.rect_before(shape.frame) is some(frame) {
+      depth_moves(shape, x, y, Shape { ..shape, frame }, column, row)
+    }
   }
 
   @moved(frame => view.rect_before(frame))
@@ -184,35 +199,14 @@ pub fn Mask.after(self, view: View) -> Mask {
     if is_within(view.size(), x, y) {
       strength_at(result, x, y) == strength_at(self, shown_at(view, x, y).0, shown_at(view, x, y).1)
     }
+  } by {
+    (column, row) = shown_at(view, x, y)
+    if self is :inside(shape) | :outside(shape) and view.rect_after(shape.frame) is some(frame) {
+      depth_moves(Shape { ..shape, frame }, x, y, shape, column, row)
+    }
   }
 
   @moved(frame => view.rect_after(frame))
-}
-
-proof fn squares_grow(small: Int, large: Int, scale: Int) {
-  require 0 <= small <= large, scale > 0
-  claim (small * scale) * (small * scale) <= (large * scale) * (large * scale)
-}
-
-// A shape that holds a pixel also holds any that's no farther from its middle on either axis.
-proof fn holds_nearer(shape: Shape, inset: Int, x: Int, y: Int, near_x: Int, near_y: Int) {
-  frame = shape.frame
-
-  require distance(near_x, frame.left, frame.width) <= distance(x, frame.left, frame.width)
-  require distance(near_y, frame.top, frame.height) <= distance(y, frame.top, frame.height)
-
-  claim if holds(shape, inset, x, y) { holds(shape, inset, near_x, near_y) }
-
-  squares_grow(
-    distance(near_x, frame.left, frame.width),
-    distance(x, frame.left, frame.width),
-    frame.height,
-  )
-  squares_grow(
-    distance(near_y, frame.top, frame.height),
-    distance(y, frame.top, frame.height),
-    frame.width,
-  )
 }
 
 // Of the positions in 0..size, the nearest to the middle of a span, and the farthest from it.
@@ -242,8 +236,8 @@ fn Shape.trimmed(self, picture: Dimensions) -> Mask {
     }
   } by {
     // So the nearest pixel decides whether the shape has any, and the farthest whether it has all.
-    holds_nearer(self, 0, x, y, near_x, near_y)
-    holds_nearer(self, @feather, far_x, far_y, x, y)
+    nearer_is_deeper(self, x, y, near_x, near_y)
+    nearer_is_deeper(self, far_x, far_y, x, y)
   }
 
   if not @has(0, near_x, near_y) { return :nowhere }
@@ -253,7 +247,10 @@ fn Shape.trimmed(self, picture: Dimensions) -> Mask {
   if @outline is :ellipse or @feather > 0 { return :inside(self) }
 
   frame = @frame.clipped(picture) else panic("the rectangle has a pixel of the picture")
-  :inside(Shape { outline: :rect, frame })
+  clipped = Mask.inside(Shape { outline: :rect, frame })
+  prove is_within(picture, near_x, near_y) and strength_at(clipped, near_x, near_y) == :full
+  prove is_within(picture, far_x, far_y) and strength_at(clipped, far_x, far_y) == :zero
+  clipped
 }
 
 fn Mask.inverted(self) -> Mask {
@@ -269,6 +266,7 @@ fn Mask.inverted(self) -> Mask {
 // shape, and a hard rectangle stops at the edges, so that two that differed only off it become
 // equal.
 pub fn Mask.trimmed(self, picture: Dimensions) -> Mask {
+  claim if has_feather(self) { result == self or result is :everywhere | :nowhere }
   claim is_trimmed(result, picture)
   claim every x: Int, y: Int {
     if is_within(picture, x, y) { strength_at(result, x, y) == strength_at(self, x, y) }

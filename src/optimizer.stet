@@ -3,8 +3,8 @@ part proofs/optimizer
 
 import ./grids { Grid, spent_on }
 import ./geometry { Dimensions, Rect, View, is_within, shown_at }
-import ./masks { has_feather, is_trimmed }
-import ./color { Change, Channel, Pixel, composed, is_altered_by, is_idle }
+import ./masks { has_feather, is_trimmed, strength_at }
+import ./color { Change, Channel, Pixel, composed, is_altered_by, is_idle, share_a_channel }
 import ./recipes {
   Correction, Dose, Recipe, Step, changes_at, color_after, dose_at, geometry_lines, mixes_fed,
   origin, size_after, times_named,
@@ -166,10 +166,6 @@ spec fn are_fusable(a: Step, b: Step) -> Bool {
     and not (has_feather(first.mask) and share_a_channel(first.change, second.change))
 }
 
-spec fn share_a_channel(a: Change, b: Change) -> Bool {
-  any channel: Channel { is_altered_by(a, channel) and is_altered_by(b, channel) }
-}
-
 // Says that every tone change does something, and that no two in a row have the same mask, unless
 // it's soft and there's a channel that they both change.
 pub spec fn is_fused(steps: [Step]) -> Bool {
@@ -229,9 +225,11 @@ fn add_fused(edit recipe: Recipe, correction: Correction, lines: [Int]) {
   var change = correction.change, all_lines = List<Int>()
   if recipe.steps.last()?.action is some(:correct(last)) and can_fuse(last, correction) {
     change = composed(last.change, change)
+    proof fusing_is_exact(last, correction, change)
     all_lines = recipe.remove_correction()
   }
 
+  proof color.idle_at_any_strength(change)
   if change.is_neutral_tone() { return }
   all_lines.extend(lines)
   recipe.add(Step { action: :correct(Correction { ..correction, change }), lines: all_lines })

@@ -1,0 +1,127 @@
+// Lemmas about which of a shape's outlines hold a pixel.
+part of masks
+
+proof fn squares_grow(small: Int, large: Int, scale: Int) {
+  require 0 <= small <= large, scale > 0
+  claim (small * scale) * (small * scale) <= (large * scale) * (large * scale)
+}
+
+proof fn ellipse_turns(across: Int, down: Int, width: Int, height: Int) {
+  claim is_in_ellipse(across, down, width, height) == is_in_ellipse(down, across, height, width)
+}
+
+proof fn ellipse_widens(across: Int, down: Int, width: Int, height: Int, wider: Int) {
+  require 0 <= down < height, 0 < width <= wider, is_in_ellipse(across, down, width, height)
+  claim is_in_ellipse(across, down, wider, height)
+
+  room = height * height - down * down
+  prove room >= 0
+  prove width * width <= wider * wider
+  prove width * width * room <= wider * wider * room
+}
+
+// Each outline lies within those that are drawn in less.
+proof fn outlines_nest(shape: Shape, outer: Int, inner: Int, x: Int, y: Int) {
+  require outer <= inner, holds(shape, inner, x, y)
+  claim holds(shape, outer, x, y)
+
+  Rect { left, top, width, height } = shape.frame
+  (across, down) = (distance(x, left, width), distance(y, top, height))
+  if shape.outline is :ellipse {
+    ellipse_widens(across, down, width - 2 * inner, height - 2 * inner, width - 2 * outer)
+    ellipse_turns(across, down, width - 2 * outer, height - 2 * inner)
+    ellipse_widens(down, across, height - 2 * inner, width - 2 * outer, height - 2 * outer)
+    ellipse_turns(across, down, width - 2 * outer, height - 2 * outer)
+  }
+}
+
+// So the outlines that hold a pixel are the first few, and their number says which they are.
+proof fn first_outlines_hold(shape: Shape, x: Int, y: Int, outlines: Int) {
+  held = range_list(0, outlines).sum(inset => Int(holds(shape, inset, x, y)))
+
+  decreases outlines
+  require outlines >= 0
+
+  claim 0 <= held <= outlines
+  claim every inset in 0..outlines { holds(shape, inset, x, y) == (inset < held) }
+
+  if outlines > 0 {
+    first_outlines_hold(shape, x, y, outlines - 1)
+    if holds(shape, outlines - 1, x, y) { outlines_nest(shape, outlines - 2, outlines - 1, x, y) }
+  }
+}
+
+proof fn depth_decides(shape: Shape, inset: Int, x: Int, y: Int) {
+  require 0 <= inset <= shape.feather
+  claim holds(shape, inset, x, y) == (inset < depth_in(shape, x, y))
+
+  first_outlines_hold(shape, x, y, shape.feather + 1)
+}
+
+proof fn ellipse_holds_nearer(
+  across: Int,
+  down: Int,
+  width: Int,
+  height: Int,
+  near_across: Int,
+  near_down: Int,
+) {
+  require 0 <= near_across <= across < width, 0 <= near_down <= down < height
+  require is_in_ellipse(across, down, width, height)
+  claim is_in_ellipse(near_across, near_down, width, height)
+
+  squares_grow(near_across, across, height)
+  squares_grow(near_down, down, width)
+}
+
+// A pixel that's no farther from a shape's middle on either axis is at least as deep in it.
+proof fn nearer_is_deeper(shape: Shape, x: Int, y: Int, near_x: Int, near_y: Int) {
+  frame = shape.frame
+
+  require distance(near_x, frame.left, frame.width) <= distance(x, frame.left, frame.width)
+  require distance(near_y, frame.top, frame.height) <= distance(y, frame.top, frame.height)
+
+  claim depth_in(shape, x, y) <= depth_in(shape, near_x, near_y)
+
+  last = depth_in(shape, x, y) - 1
+  if last >= 0 {
+    depth_decides(shape, last, x, y)
+    depth_decides(shape, last, near_x, near_y)
+    if shape.outline is :ellipse {
+      ellipse_holds_nearer(
+        distance(x, frame.left, frame.width),
+        distance(y, frame.top, frame.height),
+        frame.width - 2 * last,
+        frame.height - 2 * last,
+        distance(near_x, frame.left, frame.width),
+        distance(near_y, frame.top, frame.height),
+      )
+    }
+  }
+}
+
+// A pixel's distance from a frame's middle, with the frame's length, across and then down.
+spec fn place_in(frame: Rect, x: Int, y: Int) -> ((Int, Int), (Int, Int)) {
+  (
+    (distance(x, frame.left, frame.width), frame.width),
+    (distance(y, frame.top, frame.height), frame.height),
+  )
+}
+
+// A pixel's depth only depends on its place in the frame, whichever axis is which.
+proof fn depth_moves(a: Shape, x: Int, y: Int, b: Shape, column: Int, row: Int) {
+  place = place_in(a.frame, x, y)
+  other = place_in(b.frame, column, row)
+
+  require a.outline == b.outline, a.feather == b.feather
+  require other == place or other == (place.1, place.0)
+
+  claim depth_in(a, x, y) == depth_in(b, column, row)
+
+  inset = min(depth_in(a, x, y), depth_in(b, column, row))
+  if inset <= a.feather {
+    depth_decides(a, inset, x, y)
+    depth_decides(b, inset, column, row)
+    ellipse_turns(place.0.0, place.1.0, a.frame.width - 2 * inset, a.frame.height - 2 * inset)
+  }
+}
