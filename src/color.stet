@@ -302,6 +302,7 @@ pub fn Change.alters(self, channel: Channel) -> Bool {
     if answer != level { return true }
   }
 
+  // A tone change treats each channel by itself, so trying the grays was enough.
   prove every pixel: Pixel {
     level_of(@apply(pixel), channel) == level_of(@apply(gray(level_of(pixel, channel))), channel)
   }

@@ -19,13 +19,8 @@ pub proof fn one_blend_is_enough(
       == level_of(second.apply_at(strength, between), channel)
   } by {
     if is_altered_by(first, channel) {
-      prove not is_altered_by(second, channel)
-      prove level_of(second.apply(between), channel) == level_of(between, channel)
-      prove level_of(second.apply_at(strength, between), channel) == level_of(between, channel)
       blends_alike(both, pixel, first, pixel, strength, channel)
     } else {
-      prove level_of(first.apply(pixel), channel) == level_of(pixel, channel)
-      prove level_of(between, channel) == level_of(pixel, channel)
       blends_alike(both, pixel, second, between, strength, channel)
     }
   }

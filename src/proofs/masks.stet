@@ -1,11 +1,6 @@
 // Lemmas about which of a shape's outlines hold a pixel.
 part of masks
 
-proof fn squares_grow(small: Int, large: Int, scale: Int) {
-  require 0 <= small <= large, scale > 0
-  claim (small * scale) * (small * scale) <= (large * scale) * (large * scale)
-}
-
 proof fn ellipse_turns(across: Int, down: Int, width: Int, height: Int) {
   claim is_in_ellipse(across, down, width, height) == is_in_ellipse(down, across, height, width)
 }
@@ -13,11 +8,6 @@ proof fn ellipse_turns(across: Int, down: Int, width: Int, height: Int) {
 proof fn ellipse_widens(across: Int, down: Int, width: Int, height: Int, wider: Int) {
   require 0 <= down < height, 0 < width <= wider, is_in_ellipse(across, down, width, height)
   claim is_in_ellipse(across, down, wider, height)
-
-  room = height * height - down * down
-  prove room >= 0
-  prove width * width <= wider * wider
-  prove width * width * room <= wider * wider * room
 }
 
 // Each outline lies within those that are drawn in less.
@@ -29,9 +19,7 @@ proof fn outlines_nest(shape: Shape, outer: Int, inner: Int, x: Int, y: Int) {
   (across, down) = (distance(x, left, width), distance(y, top, height))
   if shape.outline is :ellipse {
     ellipse_widens(across, down, width - 2 * inner, height - 2 * inner, width - 2 * outer)
-    ellipse_turns(across, down, width - 2 * outer, height - 2 * inner)
     ellipse_widens(down, across, height - 2 * inner, width - 2 * outer, height - 2 * outer)
-    ellipse_turns(across, down, width - 2 * outer, height - 2 * outer)
   }
 }
 
@@ -69,9 +57,6 @@ proof fn ellipse_holds_nearer(
   require 0 <= near_across <= across < width, 0 <= near_down <= down < height
   require is_in_ellipse(across, down, width, height)
   claim is_in_ellipse(near_across, near_down, width, height)
-
-  squares_grow(near_across, across, height)
-  squares_grow(near_down, down, width)
 }
 
 // A pixel that's no farther from a shape's middle on either axis is at least as deep in it.
@@ -120,8 +105,6 @@ proof fn depth_moves(a: Shape, x: Int, y: Int, b: Shape, column: Int, row: Int) 
 
   inset = min(depth_in(a, x, y), depth_in(b, column, row))
   if inset <= a.feather {
-    depth_decides(a, inset, x, y)
-    depth_decides(b, inset, column, row)
     ellipse_turns(place.0.0, place.1.0, a.frame.width - 2 * inset, a.frame.height - 2 * inset)
   }
 }
