@@ -15,7 +15,7 @@ Build it with `stet release -o out/fuse`. Then:
 - `apply RECIPE SCAN` prints the repaired scan as a PPM, in decimal text if you add `--plain`.
 
 Scans are PPM or PGM files, plain or raw, with levels from 0 to 255. The sample's 17 steps become
-these 7, which do 65% less work. Their tables are printed below them.
+these 8, which do 57% less work. Their tables are printed below them.
 
     size 120 90
     crop 8 8 104 74 then flip diagonal                      # lines 7, 16-17, 26
@@ -24,7 +24,8 @@ these 7, which do 65% less work. Their tables are printed below them.
     contrast 1.05                                           # line 18
     mix 1.2 -0.15 -0.05  -0.08 1.13 -0.05  -0.08 -0.15 1.23  # line 21
     lookup t6                                               # lines 22-23
-    lookup t7 outside ellipse -6 -8 86 120                  # lines 27-28
+    gain 0.85 outside ellipse -6 -8 86 120 feather 12       # line 27
+    contrast 0.95 outside ellipse -6 -8 86 120 feather 12   # line 28
 
 ## Recipes
 A recipe has a step on each line, and `#` starts a comment. Positions count from 0 at the top left

@@ -22,7 +22,7 @@ mix 1.2 -0.15 -0.05  -0.08 1.13 -0.05  -0.08 -0.15 1.23
 curve 0:0 64:60 192:200 255:255
 brightness 4
 
-# Cut off the rest of the page, and darken the corners.
+# Cut off the rest of the page, and darken the corners, with a soft edge.
 crop 4 4 74 104
-gain 0.85 outside ellipse -6 -8 86 120
-contrast 0.95 outside ellipse -6 -8 86 120
+gain 0.85 outside ellipse -6 -8 86 120 feather 12
+contrast 0.95 outside ellipse -6 -8 86 120 feather 12

@@ -4,8 +4,14 @@ set -eu
 
 examples=$(dirname "$0")/../examples
 "$PROGRAM" compare "$examples/portrait.recipe" "$examples/portrait.ppm" > out
-grep -q 'Shortened from 17 steps to 7' out
-grep -q 'all work  *136,308  *47,356  *65%' out
+grep -q 'Shortened from 17 steps to 8' out
+grep -q 'all work  *141,228  *60,524  *57%' out
+
+# The sample's top row is all sky, and runs into both darkened corners. A seam would be a jump in it.
+"$PROGRAM" apply "$examples/portrait.recipe" "$examples/portrait.ppm" --plain > out
+tail -n +4 out | tr -s ' ' '\n' | awk '
+  NR <= 74 * 3 { level[NR] = $1; if (NR > 3 && ($1 - level[NR - 3]) ^ 2 > 4 ^ 2) jumps++ }
+  END { exit jumps || NR != 74 * 104 * 3 }'
 
 { printf 'P6\n6000 4000\n255\n'; seq 11000000 | head -c 72000000; } > scan.ppm
 cat > recipe <<'END'
