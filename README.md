@@ -53,23 +53,47 @@ have an exponent, so `1.5e1` is 15.
 - A step from `brightness` to `invert` may add `on red`, `on green` or `on blue`.
 - Any tone change or mix may end with a mask: `inside` or `outside`, `rect` or `ellipse`, and then
   `LEFT TOP WIDTH HEIGHT`. A shape has the pixels whose centers are in it, and may hang over the edge.
+  A mask may end with `feather N`, for a soft edge.
 - `table NAME` and 256 levels, on one line or several, defines a table. `7*3` is 7 7 7, and `7..9`
   is 7 8 9.
 - `size WIDTH HEIGHT` refuses a picture that's any other size at that step.
+
+## Soft edges
+A hard mask can leave a seam. With `feather N`, its correction fades over about N pixels:
+
+    gain 0.85 outside ellipse -6 -8 86 120 feather 12
+
+N is a whole number from 0 to 1,000,000, and 0 is a hard edge. The fade lies *within* the shape, for
+`outside` too, so draw the shape N pixels larger on each side than a stain that needs full strength.
+
+- **Strength.** Take the shape, and the same outline with its frame drawn in by 1, 2, ... N pixels on
+  all four sides. If D of those hold a pixel, its strength is D / (N + 1) for `inside`, and 1 minus
+  that for `outside`. A frame with no width or height left holds nothing, so a small shape may never
+  reach full strength. The picture's edge plays no part.
+- **Pixels.** If the step would take a level from OLD to NEW without a mask, rounded and clipped, it
+  now gives OLD + (NEW − OLD) × strength, rounded to the nearest level with halves going up.
+- **Shortening.** A soft mask keeps its feather and its whole frame. But a correction is left out if
+  its strength is 0 on every kept pixel, and loses its mask if it's 1 on them all. Neighboring tone
+  changes with the same soft mask become one lookup only if no channel is changed by both, since each
+  step blends and rounds by itself. So a stain's red and blue fuse, and the sample's corners don't.
+- **Work.** `compare` counts a pixel as toned or mixed if its strength is above 0. It counts mask
+  tests as for a hard mask, though a soft one takes longer.
 
 ## What's proved
 For every recipe and scan, once they've been read, and whenever the run finishes:
 - The shorter recipe makes exactly the same pixels as the original.
 - After the geometry is combined and moved, each kept pixel comes from the same place in the scan,
-  and is covered by the same corrections in the same order.
+  and gets the same corrections, at the same strengths and in the same order.
+- Strengths and soft pixels follow their formulas above. A soft correction never takes a level outside
+  the span from OLD to NEW, and gives OLD at strength 0 and NEW at strength 1.
 - No tone change crosses a mix: each kept pixel goes through the same mixes, which are fed the same
   colors.
 - The shorter recipe never has more steps. It never moves, tones or mixes more pixels, or tests a
   mask on more, and those four counts are exact for each scan. That's work, and not time.
 - It has one crop, turn or flip at most, which goes first. No two tone changes in a row have the
-  same mask, and none leaves every level alone. Masks that are written differently count as
-  different, even if they cover the same pixels. Each correction touches a kept pixel, and only has
-  a mask if it spares one.
+  same mask, unless it's soft and there's a channel that both change, and none leaves every level
+  alone. Masks that are written differently count as different, even if they cover the same pixels.
+  Each correction's strength is above 0 on a kept pixel, and it only has a mask if it's below 1 on one.
 - Every tone change but `gamma`, and every mix, follows its formula above, with its rounding and
   clipping, and `on` leaves the other channels alone. So a curve meets its points, weights that add
   up to 1 keep grays gray, and `brightness`, `levels` and a positive `gain` or `contrast` never take
@@ -93,8 +117,9 @@ its command line, and write none.
 - What a recipe's text and a picture's bytes mean, which ones are refused, and the exit codes.
 - That each step does what the lines that it names did, that the lines with "no effect" can be
   deleted, and that a tone change with no neighbor keeps its kind and its numbers.
+- That soft tone changes are joined from the top down, and printed with their feather and whole frame.
 - The printed notes and tables, with their sums, percentages and album totals.
 - That an album doesn't hold on to the pixels or the recipes of the scans that it has finished.
 
-test/model.py runs the built program on some 700 recipes, with values at the limits. It compares the
+test/model.py runs the built program on some 1,100 recipes, with values at the limits. It compares the
 pixels, the work and the notes with test/reference.py, which reads both recipes for itself.
