@@ -1,13 +1,13 @@
 # Notes
 
 ## Open questions about the spec
-- **Is an idle tone change left out even where it fuses today?** The ticket on soft edges leaves it
-  out "whatever its mask", but also keeps the output of recipes without `feather`. So `gain 2` then
-  `gain 1`, with no mask or the same hard one, are still one lookup that names both lines. That goes
-  for a step that has lost its soft mask too. One that keeps it is listed as having no effect.
-- **When does a tone change "change" a channel?** We say when, without its mask, it would move at
-  least one of that channel's 256 levels, however it's written. So a lookup whose green table is
-  `0..255` doesn't change green, and a soft correction of green can join it.
+- **What if another spot's repair overlaps?** The ticket on passes lets a repair go back past "any"
+  other spot's, but where two overlap, that can change pixels, and rule 1 comes first. So a repair
+  stays where it is if one in between shares a kept pixel with it, unless their order can't matter:
+  no channel is changed by both, or neither fades where their frames overlap and both orders give
+  the same levels. Each repair in between is judged by itself, on all 256 levels. That keeps apart a
+  few that would happen to be safe, such as two faint fades on one channel. Finding those would take
+  trying every pixel of the overlap. Is that close enough?
 
 ## Rules that must always hold
 1. The shorter recipe gives me exactly the pixels that my own does, with each step's rounding and
@@ -20,6 +20,8 @@
 6. A recipe or a scan that's wrong is refused with a reason, and my scans are never changed.
 7. A soft correction never takes a level outside the span from the old level to the one that it would
    give without a mask. It gives the first at strength 0, and the second at strength 1.
+8. Each step of the shorter recipe names just the lines that it came from, and no line is named twice.
+9. The steps that remain keep the order of their first lines, after the geometry.
 
 ## Other rules
 - A recipe is shortened for each size of scan. The shorter one names its size, and refuses any other.
@@ -31,11 +33,24 @@
 - A hard rectangle is printed cut to the kept picture. A soft one keeps its whole frame.
 - Tone changes are neighbors if only geometry, or steps that were left out, come between them, and
   their masks have the same side, shape and feather on the kept picture. Covering the same pixels
-  isn't enough. Nothing else is reordered.
+  isn't enough.
+- A spot repair is a tone change that has an `inside` mask on the kept picture. Going down the
+  recipe, it looks back past repairs of other spots to the latest step with its own shape and
+  feather, and joins that as a neighbor would. If it can't, it stays put and looks no further.
+  A mix, a tone change of the whole picture or one with an `outside` mask keeps two repairs apart.
+  Nothing else is reordered.
+- A fused lookup stands where its first step stood, and names its lines in rising order.
+- Repairs that an overlap kept apart still join if later fusing clears their way.
+- 2,000 spots, repaired in two passes, shorten within a couple of seconds.
 - Going down the recipe, a tone change with a soft mask joins the neighbor or fused lookup before it
   only if no channel is changed by both. So two soft `invert`s stay apart.
-- A tone change with no neighbor keeps its kind and its numbers, though tables are renamed. Mixes
-  are never combined, since each one rounds and clips.
+- A tone change "changes" a channel if, without its mask, it would move at least one of that
+  channel's 256 levels, however it's written.
+- An idle tone change with no mask or a hard one still joins a step if it can, so `gain 2` then
+  `gain 1` are one lookup that names both lines. That goes for one that has lost its soft mask too.
+  One that keeps its soft mask is left out, and listed as having no effect.
+- A tone change that joins no other keeps its kind and its numbers, though tables are renamed.
+  Mixes are never combined, since each one rounds and clips.
 - Tone changes that together leave every level alone are left out, and so is geometry that cancels.
   That geometry is listed apart from what has no effect, since deleting it could move a mask.
 - The corrections that are listed as having no effect can be deleted from the original, all together.
