@@ -66,14 +66,17 @@ pub fn Rect.fits(self, size: Dimensions) -> Bool {
   @left >= 0 and @top >= 0 and @right() <= size.width and @bottom() <= size.height
 }
 
-// The part of the rectangle that's on a picture of this size, if any is.
-pub fn Rect.clipped(self, size: Dimensions) -> Rect? {
-  left = max(@left, 0)
-  top = max(@top, 0)
-  width = try Side.of(min(@right(), size.width) - left)
-  height = try Side.of(min(@bottom(), size.height) - top)
+// The part that two rectangles have in common, if there is any.
+pub fn Rect.overlap(self, other: Rect) -> Rect? {
+  left = max(@left, other.left)
+  top = max(@top, other.top)
+  width = try Side.of(min(@right(), other.right()) - left)
+  height = try Side.of(min(@bottom(), other.bottom()) - top)
   Rect { left, top, width, height }
 }
+
+// The part of the rectangle that's on a picture of this size, if any is.
+pub fn Rect.clipped(self, size: Dimensions) -> Rect? { @overlap(size.rect()) }
 
 fn orientation_of(swaps: Bool, reverses_x: Bool, reverses_y: Bool) -> Orientation {
   match (swaps, reverses_x, reverses_y) {

@@ -2,7 +2,7 @@
 part proofs/masks
 
 import ./color { Fraction, Strength }
-import ./geometry { Dimensions, Offset, Rect, Side, View, is_within, shown_at }
+import ./geometry { Dimensions, Offset, Rect, Side, View, is_within, max_side, shown_at }
 
 pub type Outline = rect | ellipse
 
@@ -209,15 +209,17 @@ pub fn Mask.after(self, view: View) -> Mask {
   @moved(frame => view.rect_after(frame))
 }
 
-// Of the positions in 0..size, the nearest to the middle of a span, and the farthest from it.
-fn nearest_and_farthest(start: Offset, length: Side, size: Side) -> (Offset, Offset) {
-  claim every at in 0..size {
+// Of the positions in from..to, the nearest to the middle of a span, and the farthest from it.
+fn nearest_and_farthest(start: Offset, length: Side, from: Offset, to: Offset) -> (Offset, Offset) {
+  require from < to
+  claim every at in from..to {
     distance(result.0, start, length)
       <= distance(at, start, length)
       <= distance(result.1, start, length)
   }
 
-  ((start + length / 2).clamp(0, size - 1), if 2 * start + length < size { size - 1 } else { 0 })
+  nearest = (start + length / 2).clamp(from, to - 1)
+  (nearest, if 2 * start + length < from + to { to - 1 } else { from })
 }
 
 fn Shape.trimmed(self, picture: Dimensions) -> Mask {
@@ -228,8 +230,8 @@ fn Shape.trimmed(self, picture: Dimensions) -> Mask {
     }
   }
 
-  (near_x, far_x) = nearest_and_farthest(@frame.left, @frame.width, picture.width)
-  (near_y, far_y) = nearest_and_farthest(@frame.top, @frame.height, picture.height)
+  (near_x, far_x) = nearest_and_farthest(@frame.left, @frame.width, 0, picture.width)
+  (near_y, far_y) = nearest_and_farthest(@frame.top, @frame.height, 0, picture.height)
   prove every x: Int, y: Int {
     if is_within(picture, x, y) {
       depth_in(self, far_x, far_y) <= depth_in(self, x, y) <= depth_in(self, near_x, near_y)
@@ -276,5 +278,45 @@ pub fn Mask.trimmed(self, picture: Dimensions) -> Mask {
     :everywhere | :nowhere => self
     :inside(shape) => shape.trimmed(picture)
     :outside(shape) => shape.trimmed(picture).inverted()
+  }
+}
+
+// A rectangle that lies on some picture.
+pub type Area = Rect where it.fits(Dimensions { width: max_side, height: max_side })
+
+// Bisects for the last position that passes, going from one that does toward one that's too far.
+inline fn last_passing(start: Offset, too_far: Offset, passes: fn(Offset) -> Bool) -> Offset {
+  var good = start, bad = too_far
+  while (bad - good).abs() > 1 {
+    middle = (good + bad) / 2
+    if passes(middle) { good = middle } else { bad = middle }
+  }
+
+  good
+}
+
+// The smallest rectangle around the pixels that a shape has in an area. The shape is widest on the
+// row that's nearest to its middle, and tallest on the nearest column.
+fn Shape.bounds_in(self, area: Area) -> Area? {
+  (x, _) = nearest_and_farthest(@frame.left, @frame.width, area.left, area.right())
+  (y, _) = nearest_and_farthest(@frame.top, @frame.height, area.top, area.bottom())
+  if not @has(0, x, y) { return none }
+
+  left = last_passing(x, area.left - 1, column => @has(0, column, y))
+  right = last_passing(x, area.right(), column => @has(0, column, y))
+  top = last_passing(y, area.top - 1, row => @has(0, x, row))
+  bottom = last_passing(y, area.bottom(), row => @has(0, x, row))
+  Rect { left, top, width: right + 1 - left, height: bottom + 1 - top }
+}
+
+// Whether two shapes share a pixel of an area. This narrows the area to each shape in turn. If it
+// stops shrinking, one shape has a whole row of it and the other a whole column, and those cross.
+pub fn Shape.meets(self, other: Shape, area: Area) -> Bool {
+  var left_to_search = area
+  loop {
+    own_part = @bounds_in(left_to_search) else return false
+    narrowed = other.bounds_in(own_part) else return false
+    if narrowed == left_to_search { return true }
+    left_to_search = narrowed
   }
 }

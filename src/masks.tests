@@ -81,3 +81,26 @@ test "a mask that covers all or none of a picture loses its shape, and no other 
   expect (trimmed is :everywhere) == (drawn(mask, 3, 2) == "###/###")
   expect (trimmed is :nowhere) == (drawn(mask, 3, 2) == ".../...")
 }
+
+test "two shapes meet if they share a pixel of the area, and not just a part of their frames" {
+  area = Rect { left: 1, top: 0, width: 9, height: 8 }
+  a = Shape { ..shape(each(Outline.all), 0, 1, 7, each(2, 6)), feather: 1 }
+  b = shape(:ellipse, each(-6..9), each(-5..8), each(1, 4, 7), each(3, 8))
+  var is_shared = false
+  for y in 0..8 {
+    for x in 1..10 {
+      if Mask.inside(a).covers(x, y) and Mask.inside(b).covers(x, y) { is_shared = true }
+    }
+  }
+
+  expect a.meets(b, area) == is_shared and b.meets(a, area) == is_shared
+}
+
+test "huge ellipses that nearly touch are told apart quickly" {
+  area = Rect { left: 0, top: 0, width: max_side, height: max_side }
+  circle = shape(:ellipse, 0, 0, 500_000_000, 500_000_000)
+
+  // Their middles are a diameter apart when one is moved by 3/5 and 4/5 of that.
+  expect not circle.meets(shape(:ellipse, 300_000_000, 400_000_000, 500_000_000, 500_000_000), area)
+  expect circle.meets(shape(:ellipse, 299_999_999, 399_999_999, 500_000_000, 500_000_000), area)
+}
