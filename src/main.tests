@@ -211,6 +211,151 @@ test "a stain's soft red and blue corrections become one lookup" with scenarios 
   })
 }
 
+fn spots_shortened(steps: Str) -> CommandResult {
+  write_file("spots.recipe", steps)
+  run_command("shorten spots.recipe 12 8")
+}
+
+test "each spot's repairs become one lookup, where the first of them stood" with scenarios {
+  steps = """
+    brightness 10 inside rect 0 0 3 3
+    brightness 20 inside ellipse 6 3 4 4
+    brightness 30 inside rect 0 5 2 2
+    invert inside ellipse 6 3 4 4
+    brightness 5 inside rect 0 0 3 3
+    """
+  with_tool(() => {
+    expect spots_shortened(steps) == printing([
+      "# Shortened from 5 steps to 3.",
+      "size 12 8",
+      "lookup t1 inside rect 0 0 3 3                           # lines 1, 5",
+      "lookup t2 inside ellipse 6 3 4 4                        # lines 2, 4",
+      "brightness 30 inside rect 0 5 2 2                       # line 3",
+      "",
+      "table t1 15..255 255*15",
+      "table t2 235..0 0*20",
+    ])
+  })
+}
+
+test "a spot's repairs fuse across the geometry that moved it" with scenarios {
+  steps = """
+    invert on red inside rect 1 1 3 2
+    brightness 20 inside ellipse 7 4 4 3
+    turn right
+    invert on blue inside rect 5 1 2 3
+    crop 1 1 7 10
+    brightness 5 inside ellipse 0 6 3 4
+    """
+  with_tool(() => {
+    expect spots_shortened(steps) == printing([
+      "# Shortened from 6 steps to 3.",
+      "size 12 8",
+      "crop 1 0 10 7 then turn right                           # lines 3, 5",
+      "lookup t1 t2 t1 inside rect 4 0 2 3                     # lines 1, 4",
+      "lookup t3 inside ellipse 0 6 3 4                        # lines 2, 6",
+      "",
+      "table t1 255..0",
+      "table t2 0..255",
+      "table t3 25..255 255*25",
+    ])
+  })
+}
+
+test "a soft repair that can't join the latest on its spot looks no further back" with scenarios {
+  steps = """
+    invert on red inside ellipse 0 0 5 5 feather 1
+    invert on red inside rect 7 2 5 5 feather 2
+    invert on blue inside ellipse 0 0 5 5 feather 1
+    brightness 9 inside rect 7 2 5 5 feather 2
+    invert on green inside ellipse 0 0 5 5 feather 1
+    invert on blue inside rect 7 2 5 5 feather 2
+    """
+  with_tool(() => {
+    expect spots_shortened(steps) == printing([
+      "# Shortened from 6 steps to 4.",
+      "size 12 8",
+      "lookup t1 inside ellipse 0 0 5 5 feather 1              # lines 1, 3, 5",
+      "invert on red inside rect 7 2 5 5 feather 2             # line 2",
+      "brightness 9 inside rect 7 2 5 5 feather 2              # line 4",
+      "invert on blue inside rect 7 2 5 5 feather 2            # line 6",
+      "",
+      "table t1 255..0",
+    ])
+  })
+}
+
+test "repairs that cancel are left out, and no longer come between others" with scenarios {
+  steps = """
+    brightness 10
+    invert inside rect 0 0 3 3
+    invert inside ellipse 6 3 4 4
+    invert inside rect 0 0 3 3
+    invert inside ellipse 6 3 4 4
+    brightness 5
+    gain 2 inside rect 0 5 2 2
+    """
+  with_tool(() => {
+    expect spots_shortened(steps) == printing([
+      "# Shortened from 7 steps to 2.",
+      "# Left out, with no effect on the result: lines 2-5.",
+      "size 12 8",
+      "lookup t1                                               # lines 1, 6",
+      "gain 2 inside rect 0 5 2 2                              # line 7",
+      "",
+      "table t1 15..255 255*15",
+    ])
+  })
+}
+
+test "a mix, or a tone change of the whole picture or outside a shape, keeps repairs apart"
+    with scenarios {
+  steps = """
+    brightness 1 inside rect 0 0 3 3
+    gamma 1.1
+    brightness 2 inside rect 0 0 3 3
+    mix 0 1 0  1 0 0  0 0 1 inside rect 0 5 2 2
+    brightness 3 inside rect 0 0 3 3
+    gain 0.9 outside rect 0 0 6 6
+    brightness 4 inside rect 0 0 3 3
+    gain 0.8 outside rect 0 0 6 6
+    """
+  with_tool(() => {
+    expect spots_shortened(steps) == printing([
+      "# Shortened from 8 steps to 8.",
+      "size 12 8",
+      "brightness 1 inside rect 0 0 3 3                        # line 1",
+      "gamma 1.1                                               # line 2",
+      "brightness 2 inside rect 0 0 3 3                        # line 3",
+      "mix 0 1 0  1 0 0  0 0 1 inside rect 0 5 2 2             # line 4",
+      "brightness 3 inside rect 0 0 3 3                        # line 5",
+      "gain 0.9 outside rect 0 0 6 6                           # line 6",
+      "brightness 4 inside rect 0 0 3 3                        # line 7",
+      "gain 0.8 outside rect 0 0 6 6                           # line 8",
+    ])
+  })
+}
+
+test "a spot is the same if it's the same on the kept picture" with scenarios {
+  steps = """
+    brightness 10 inside rect -2 -2 5 5
+    gain 2 inside ellipse 6 3 4 4
+    gamma 2 inside rect 20 0 3 3
+    brightness -10 inside rect 0 0 3 3
+    """
+  with_tool(() => {
+    expect spots_shortened(steps) == printing([
+      "# Shortened from 4 steps to 2.",
+      "# Left out, with no effect on the result: line 3.",
+      "size 12 8",
+      "lookup t1 inside rect 0 0 3 3                           # lines 1, 4",
+      "gain 2 inside ellipse 6 3 4 4                           # line 2",
+      "",
+      "table t1 0..245 245*10",
+    ])
+  })
+}
+
 test "a wrong feather is refused with its line" with scenarios {
   with_tool(() => {
     expect shortened("invert\nbrightness 10 feather 2\n")

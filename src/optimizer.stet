@@ -3,7 +3,7 @@ part proofs/optimizer
 
 import ./grids { Grid, spent_on }
 import ./geometry { Dimensions, Rect, View, is_within, shown_at }
-import ./masks { has_feather, is_trimmed, strength_at }
+import ./masks { Shape, has_feather, is_trimmed, strength_at }
 import ./color { Change, Channel, Pixel, composed, is_altered_by, is_idle, share_a_channel }
 import ./recipes {
   Correction, Dose, Recipe, Step, changes_at, color_after, dose_at, geometry_lines, mixes_fed,
@@ -186,7 +186,38 @@ fn can_fuse(first: Correction, second: Correction) -> Bool {
     )
 }
 
-// Adds a correction to a recipe, as part of its last step if the two can be fused.
+// The shape that a spot repair works on. Any other correction has none.
+fn spot_of(correction: Correction) -> Shape? {
+  if correction.change.is_tone() and correction.mask is :inside(shape) { shape } else { none }
+}
+
+// Whether a correction can go ahead of a step. Only spot repairs do, and only if no pixel changes.
+fn can_pass(correction: Correction, step: Step, picture: Dimensions) -> Bool {
+  :correct(other) = step.action else return false
+  spot = spot_of(correction) else return false
+  other_spot = spot_of(other) else return false
+  area = spot.frame.overlap(other_spot.frame)?.clipped(picture) else return true
+  not spot.meets(other_spot, area)
+}
+
+// The position of the step that a correction joins, and that step's own correction. It's the last
+// step, or for a spot repair, the latest on its spot.
+fn partner_of(correction: Correction, recipe: Recipe) -> (Size, Correction)? {
+  for at, step in reverse recipe.steps {
+    :correct(earlier) = step.action else return none
+    if earlier.mask == correction.mask {
+      can_join = can_fuse(earlier, correction)
+        and recipe.steps[at + 1..].all(between => can_pass(correction, between, recipe.final_size))
+      return if can_join { (at, earlier) } else { none }
+    }
+
+    if spot_of(correction) is none or spot_of(earlier) is none { return none }
+  }
+
+  none
+}
+
+// Adds a correction to a recipe, as part of an earlier step if the two can be fused.
 fn add_fused(edit recipe: Recipe, correction: Correction, lines: [Int]) {
   claim recipe.scan_size == old recipe.scan_size and recipe.final_size == old recipe.final_size
   claim recipe.steps.size <= (old recipe.steps).size + 1
@@ -219,23 +250,23 @@ fn add_fused(edit recipe: Recipe, correction: Correction, lines: [Int]) {
     if step.action is :remap(_) { (old recipe.steps).has(step) }
   }
 
-  // With any other mask, a neutral tone change joins its neighbor, if it has one.
+  // With any other mask, a neutral tone change joins its partner, if it has one.
   if correction.mask.is_soft() and correction.change.is_neutral_tone() { return }
 
-  var change = correction.change, all_lines = List<Int>()
-  if recipe.steps.last()?.action is some(:correct(last)) and can_fuse(last, correction) {
-    change = composed(last.change, change)
-    proof fusing_is_exact(last, correction, change)
-    all_lines = recipe.remove_correction()
+  if partner_of(correction, recipe) is some((at, earlier)) {
+    change = composed(earlier.change, correction.change)
+    proof fusing_is_exact(earlier, correction, change)
+    if change.is_neutral_tone() {
+      recipe.remove_correction(at)
+    } else {
+      recipe.amend_correction(at, change, lines)
+    }
+  } else if not correction.change.is_neutral_tone() {
+    recipe.add(Step { action: :correct(correction), lines })
   }
-
-  proof color.idle_at_any_strength(change)
-  if change.is_neutral_tone() { return }
-  all_lines.extend(lines)
-  recipe.add(Step { action: :correct(Correction { ..correction, change }), lines: all_lines })
 }
 
-// Makes one lookup of each run of tone changes that can be fused.
+// Goes down the recipe, and fuses each tone change that can join an earlier one.
 fn fuse_tones(recipe: Recipe) -> Recipe {
   proved require is_cropped_first(recipe)
   claim result.scan_size == recipe.scan_size and result.final_size == recipe.final_size

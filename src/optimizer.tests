@@ -1,4 +1,4 @@
-import ./color { gray }
+import ./color { Tone, gray }
 import ./geometry { Rect }
 import ./masks { Mask, Shape }
 import ./recipes { Action }
@@ -112,6 +112,46 @@ test "a tone change that has lost its soft mask fuses like any other, even if it
   all_over = MaskChoice.soft(false, :rect, 8, 0, 1, 1, 5)
   expect lines_of([dim, :tone(:gain(each(1, 2)), none, all_over)]) == [[1, 2]]
   expect lines_of([:tone(:invert, none, all_over), :tone(:invert, none, all_over)]) == []
+}
+
+fn on_rect(tone: Tone, left: Int, top: Int) -> Choice {
+  :tone(tone, none, :shaped(true, :rect, left, top, 3, 3))
+}
+
+test "a repair doesn't go back past one that overlaps it, if that would change a pixel" {
+  lighten = on_rect(:brightness(10), 0, 0)
+  expect lines_of([lighten, on_rect(:invert, 2, 2), lighten]) == [[1], [2], [3]]
+  expect lines_of([lighten, on_rect(:invert, 3, 2), lighten]) == [[1, 3], [2]]
+  expect lines_of([lighten, on_rect(:invert, 2, 2), lighten, on_rect(:invert, 5, 0), lighten])
+    == [[1], [2], [3, 5], [4]]
+
+  // Nor do two cancel, since the repair in between would be fed other levels.
+  negative = on_rect(:invert, 0, 0)
+  expect lines_of([negative, on_rect(:gain(2), 2, 2), negative]) == [[1], [2], [3]]
+}
+
+test "spots only overlap if they share a pixel that's kept" {
+  round = Choice.tone(:gain(2), none, :shaped(true, :ellipse, 0, 0, 4, 4))
+  expect lines_of([round, on_rect(:invert, 3, 3), round]) == [[1, 3], [2]]
+  expect lines_of([round, on_rect(:invert, 3, 2), round]) == [[1], [2], [3]]
+
+  // These two only share pixels of the top row.
+  cap = Choice.tone(:invert, none, :shaped(true, :ellipse, 1, -2, 8, 4))
+  dot = Choice.tone(:gain(2), none, :shaped(true, :rect, 0, 0, 2, 3))
+  expect lines_of([dot, cap, dot]) == [[1], [2], [3]]
+  expect lines_of([dot, cap, dot, :crop(1, 2, 1, 1)]) == [[4], [1, 3], [2]]
+}
+
+test "a repair whose mask fills the kept picture keeps others apart" {
+  lighten = on_rect(:brightness(10), 0, 0)
+  all_over = Choice.tone(:brightness(10), none, :shaped(true, :rect, 0, 0, 8, 6))
+  expect lines_of([lighten, all_over, lighten]) == [[1], [2], [3]]
+}
+
+test "an idle repair joins its spot's if it's hard, and never comes between" {
+  lighten = on_rect(:brightness(10), 0, 0)
+  expect lines_of([lighten, on_rect(:invert, 4, 0), on_rect(:gain(1), 0, 0)]) == [[1, 3], [2]]
+  expect lines_of([lighten, on_rect(:gain(1), 1, 1), lighten]) == [[1, 3]]
 }
 
 test "the shorter recipe makes the same pixels, with no more work" (

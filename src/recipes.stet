@@ -107,13 +107,20 @@ pub fn Recipe.add(edit self, take step: Step) {
   @steps.push(step)
 }
 
-// Removes the last step, which has to be a correction, and returns the lines that it came from.
-pub fn Recipe.remove_correction(edit self) -> List<Int> {
-  require @steps.last() is some(last) and last.action is :correct(_)
-  claim @steps == (old @steps)[..(old @steps).size - 1]
-  claim result == (old @steps)[@steps.size].lines
+// Gives a correction another change, which more lines have gone into.
+pub fn Recipe.amend_correction(edit self, at: Size, take change: Change, more_lines: [Int]) {
+  require at < @steps.size and @steps[at].action is :correct(_)
   claim @scan_size == old @scan_size and @final_size == old @final_size
 
-  step = @steps.pop() else panic("there's a last step")
-  step.lines
+  edit step = @steps[at]
+  if edit step.action is :correct(correction) { correction.change = change }
+  step.lines.extend(more_lines)
+}
+
+pub fn Recipe.remove_correction(edit self, at: Size) {
+  require at < @steps.size and @steps[at].action is :correct(_)
+  claim @steps == (old @steps).without(at)
+  claim @scan_size == old @scan_size and @final_size == old @final_size
+
+  _ = @steps.remove(at)
 }
