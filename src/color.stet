@@ -314,6 +314,25 @@ pub spec fn share_a_channel(a: Change, b: Change) -> Bool {
   any channel: Channel { is_altered_by(a, channel) and is_altered_by(b, channel) }
 }
 
+pub fn Change.shares_channel_with(self, other: Change) -> Bool {
+  require @is_tone(), other.is_tone()
+  claim result == share_a_channel(self, other)
+
+  Channel.all.any(channel => @alters(channel) and other.alters(channel))
+}
+
+// Whether two tone changes give the same levels in either order, at full strength.
+pub fn Change.commutes_with(self, other: Change) -> Bool {
+  require @is_tone(), other.is_tone()
+
+  for level in 0..256 {
+    pixel = gray(u8(level))
+    if @apply(other.apply(pixel)) != other.apply(@apply(pixel)) { return false }
+  }
+
+  true
+}
+
 // A change that should only lighten or darken never turns the order of two levels around, as it
 // would if a highlight wrapped past white.
 pub proof fn highlights_stay_lighter(tone: Tone, dark: u8, light: u8) {

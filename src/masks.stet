@@ -284,6 +284,13 @@ pub fn Mask.trimmed(self, picture: Dimensions) -> Mask {
 // A rectangle that lies on some picture.
 pub type Area = Rect where it.fits(Dimensions { width: max_side, height: max_side })
 
+// Whether a shape is soft, and short of its full strength somewhere in an area.
+pub fn Shape.fades_in(self, area: Area) -> Bool {
+  (_, x) = nearest_and_farthest(@frame.left, @frame.width, area.left, area.right())
+  (_, y) = nearest_and_farthest(@frame.top, @frame.height, area.top, area.bottom())
+  @feather > 0 and not @has(@feather, x, y)
+}
+
 // Bisects for the last position that passes, going from one that does toward one that's too far.
 inline fn last_passing(start: Offset, too_far: Offset, passes: fn(Offset) -> Bool) -> Offset {
   var good = start, bad = too_far

@@ -180,10 +180,7 @@ fn can_fuse(first: Correction, second: Correction) -> Bool {
   }
 
   // A soft edge blends after each step, so a channel that both change would be blended twice.
-  not first.mask.is_soft()
-    or not Channel.all.any(
-      channel => first.change.alters(channel) and second.change.alters(channel)
-    )
+  not (first.mask.is_soft() and first.change.shares_channel_with(second.change))
 }
 
 // The shape that a spot repair works on. Any other correction has none.
@@ -197,7 +194,14 @@ fn can_pass(correction: Correction, step: Step, picture: Dimensions) -> Bool {
   spot = spot_of(correction) else return false
   other_spot = spot_of(other) else return false
   area = spot.frame.overlap(other_spot.frame)?.clipped(picture) else return true
-  not spot.meets(other_spot, area)
+  if not spot.meets(other_spot, area) { return true }
+
+  // A fade rounds, so changes that can be swapped at full strength may not be there.
+  if spot.fades_in(area) or other_spot.fades_in(area) {
+    not correction.change.shares_channel_with(other.change)
+  } else {
+    correction.change.commutes_with(other.change)
+  }
 }
 
 // The position of the step that a correction joins, and that step's own correction. It's the last
@@ -324,7 +328,13 @@ pub fn shorten(recipe: Recipe) -> Recipe {
   claim is_cropped_first(result) and is_fused(result.steps)
   claim names_lines_of(result.steps, recipe.steps)
 
-  fuse_tones(crop_first(recipe))
+  // Fusing can clear the way for a repair that an overlap held back, so it's done until none joins.
+  var shorter = crop_first(recipe)
+  loop {
+    steps_before = shorter.steps.size
+    shorter = fuse_tones(shorter)
+    if shorter.steps.size == steps_before { return shorter }
+  }
 }
 
 // The shorter recipe makes the same picture as the original, from any scan.

@@ -142,6 +142,36 @@ test "spots only overlap if they share a pixel that's kept" {
   expect lines_of([dot, cap, dot, :crop(1, 2, 1, 1)]) == [[4], [1, 3], [2]]
 }
 
+test "a repair goes back past one that overlaps it, if either order gives the same levels" {
+  negative = on_rect(:invert, 0, 0)
+  lighten = on_rect(:brightness(10), 0, 0)
+  expect lines_of([negative, on_rect(:invert, 2, 2), negative]) == [[2]]
+  expect lines_of([negative, on_rect(:brightness(20), 2, 2), lighten]) == [[1, 3], [2]]
+
+  // These differ only where they clip.
+  expect lines_of([negative, on_rect(:brightness(-20), 2, 2), lighten]) == [[1], [2], [3]]
+}
+
+test "in a fade, overlapping repairs only pass each other if they change different channels" {
+  red = Choice.tone(:invert, :red, :shaped(true, :rect, 0, 0, 3, 3))
+  expect lines_of([red, softly(:blue), red]) == [[2]]
+  expect lines_of([softly(:green), red, softly(:blue)]) == [[1, 3], [2]]
+
+  stain = Choice.tone(:brightness(10), none, :soft(true, :rect, 0, 0, 5, 5, 1))
+  in_middle = on_rect(:brightness(20), 1, 1)
+  in_fade = on_rect(:brightness(20), 0, 1)
+  expect lines_of([in_middle, stain, in_middle]) == [[1, 3], [2]]
+  expect lines_of([in_fade, stain, in_fade]) == [[1], [2], [3]]
+}
+
+test "repairs that an overlap held apart join once their way is clear" {
+  (double, negative) = (on_rect(:gain(2), 2, 2), on_rect(:invert, 0, 0))
+  expect lines_of([double, negative, double]) == [[1], [2], [3]]
+
+  // Lines 2 and 4 together make their spot black, which doubling doesn't change.
+  expect lines_of([double, negative, double, on_rect(:gain(0), 0, 0)]) == [[1, 3], [2, 4]]
+}
+
 test "a repair whose mask fills the kept picture keeps others apart" {
   lighten = on_rect(:brightness(10), 0, 0)
   all_over = Choice.tone(:brightness(10), none, :shaped(true, :rect, 0, 0, 8, 6))
@@ -167,6 +197,28 @@ test "the shorter recipe makes the same pixels, with no more work" (
   expect short.grid == long.grid
   expect short.work.moved <= long.work.moved and short.work.toned <= long.work.toned
   expect short.work.mixed <= long.work.mixed and short.work.mask_tests <= long.work.mask_tests
+}
+
+// Crowds repairs onto four spots, so that most have one to join and another in their way.
+fn crowded(repairs: [(Small, Small, Channel?)]) -> List<Choice> {
+  spots = [
+    MaskChoice.shaped(true, :rect, 0, 0, 3, 3),
+    MaskChoice.shaped(true, :ellipse, 2, 1, 5, 4),
+    MaskChoice.shaped(true, :ellipse, 3, 2, 2, 2),
+    MaskChoice.soft(true, :rect, 2, 1, 5, 4, 1),
+  ]
+  repairs.map(((spot, tone, only)) => Choice.gentle_tone(tone, only, spots[spot % 4]))
+}
+
+test "overlapping repairs keep their pixels, and shorten all the way" (
+  repairs: List<(Small, Small, Channel?)>,
+  seed: u8,
+) {
+  recipe = recipe_of(size, crowded(repairs))
+  short = shorten(recipe)
+  scan = scan_of(size, seed)
+  expect grids.apply(short, scan).grid == grids.apply(recipe, scan).grid
+  expect shorten(short).steps == short.steps
 }
 
 test "there's nothing left to shorten" (choices: List<Choice>) {
