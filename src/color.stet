@@ -287,6 +287,7 @@ pub fn Change.alters(self, channel: Channel) -> Bool {
   require @is_tone()
   claim result == is_altered_by(self, channel)
 
+  if self is :tone(_, some(only)) and only != channel { return false }
   for level in 0..256 {
     invariant every tried: u8 {
       if tried < level { level_of(@apply(gray(tried)), channel) == tried }

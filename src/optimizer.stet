@@ -3,7 +3,7 @@ part proofs/optimizer
 
 import ./grids { Grid, spent_on }
 import ./geometry { Dimensions, Rect, View, is_within, shown_at }
-import ./masks { Shape, has_feather, is_trimmed, strength_at }
+import ./masks { Mask, Shape, has_feather, is_trimmed, strength_at }
 import ./color { Change, Channel, Pixel, composed, is_altered_by, is_idle, share_a_channel }
 import ./recipes {
   Correction, Dose, Recipe, Step, changes_at, color_after, dose_at, geometry_lines, mixes_fed,
@@ -195,13 +195,11 @@ fn can_pass(correction: Correction, step: Step, picture: Dimensions) -> Bool {
   other_spot = spot_of(other) else return false
   area = spot.frame.overlap(other_spot.frame)?.clipped(picture) else return true
   if not spot.meets(other_spot, area) { return true }
+  if not correction.change.shares_channel_with(other.change) { return true }
 
-  // A fade rounds, so changes that can be swapped at full strength may not be there.
-  if spot.fades_in(area) or other_spot.fades_in(area) {
-    not correction.change.shares_channel_with(other.change)
-  } else {
-    correction.change.commutes_with(other.change)
-  }
+  // A fade rounds, so two changes may commute at full strength and not there.
+  if spot.fades_in(area) or other_spot.fades_in(area) { return false }
+  correction.change.commutes_with(other.change)
 }
 
 // The position of the step that a correction joins, and that step's own correction. It's the last
@@ -222,7 +220,12 @@ fn partner_of(correction: Correction, recipe: Recipe) -> (Size, Correction)? {
 }
 
 // Adds a correction to a recipe, as part of an earlier step if the two can be fused.
-fn add_fused(edit recipe: Recipe, correction: Correction, lines: [Int]) {
+fn add_fused(
+  edit recipe: Recipe,
+  correction: Correction,
+  lines: [Int],
+  edit masks_seen: Set<Mask>,
+) {
   claim recipe.scan_size == old recipe.scan_size and recipe.final_size == old recipe.final_size
   claim recipe.steps.size <= (old recipe.steps).size + 1
   claim if is_fused(old recipe.steps) { is_fused(recipe.steps) }
@@ -257,7 +260,9 @@ fn add_fused(edit recipe: Recipe, correction: Correction, lines: [Int]) {
   // With any other mask, a neutral tone change joins its partner, if it has one.
   if correction.mask.is_soft() and correction.change.is_neutral_tone() { return }
 
-  if partner_of(correction, recipe) is some((at, earlier)) {
+  // A spot's first repair has nothing to find, and would look through all the other spots for it.
+  is_new_mask = masks_seen.add(correction.mask)
+  if not is_new_mask and partner_of(correction, recipe) is some((at, earlier)) {
     change = composed(earlier.change, correction.change)
     proof fusing_is_exact(earlier, correction, change)
     if change.is_neutral_tone() {
@@ -290,7 +295,7 @@ fn fuse_tones(recipe: Recipe) -> Recipe {
       == size_after(recipe.scan_size, recipe.steps[..1])
   }
 
-  var fused = Recipe(recipe.scan_size)
+  var fused = Recipe(recipe.scan_size), masks_seen = Set<Mask>()
   for at, step in recipe.steps {
     invariant fused.scan_size == recipe.scan_size and fused.steps.size <= at
     invariant fused.final_size == size_after(recipe.scan_size, recipe.steps[..at])
@@ -312,7 +317,7 @@ fn fuse_tones(recipe: Recipe) -> Recipe {
 
     match step.action {
       :remap(_) => fused.add(step)
-      :correct(correction) => add_fused(edit fused, correction, step.lines)
+      :correct(correction) => add_fused(edit fused, correction, step.lines, edit masks_seen)
     }
   }
 

@@ -1,5 +1,5 @@
 #!/bin/sh
-# Runs the sample, a 24-megapixel scan and a 50,000-step recipe through the built program, $PROGRAM.
+# Runs the sample, a 24-megapixel scan and some very long recipes through the built program, $PROGRAM.
 set -eu
 
 examples=$(dirname "$0")/../examples
@@ -39,3 +39,25 @@ timeout 20 "$PROGRAM" apply vignette scan.ppm > repaired.ppm
 for _ in $(seq 12500); do printf 'gain 1.01\nturn left\nbrightness -1\nflip vertical\n'; done > long
 "$PROGRAM" shorten long 6000 4000 > out
 grep -q 'Shortened from 50,000 steps to 1\.' out
+
+# Prints a repair for each of $1 spots. They're on a grid, where only their frames overlap.
+repairs() {
+  awk -v count="$1" -v change="$2" 'BEGIN {
+    for (i = 0; i < count; i++) {
+      row = int(i / 200)
+      print change, "inside ellipse", i % 200 * 26 + row % 2 * 13, row * 15, 18, 18
+    }
+  }'
+}
+
+{ repairs 2000 'gamma 1.2'; repairs 2000 'gain 1.1 on red'; } > dusty
+timeout 2 "$PROGRAM" shorten dusty 6000 4000 > out
+grep -q 'Shortened from 4,000 steps to 2,000\.' out
+grep -q '# lines 2000, 4000$' out
+"$PROGRAM" compare dusty scan.ppm > out
+grep -q 'both recipes make the same 6000 x 4000 pixels' out
+
+# This takes a fraction of a second, as long as a spot's first repair doesn't search for another.
+repairs 50000 'gain 1.1' > one_pass
+timeout 2 "$PROGRAM" shorten one_pass 6000 4000 > out
+grep -q 'Shortened from 50,000 steps to 50,000\.' out
