@@ -9,7 +9,9 @@ import random
 import re
 import subprocess
 
-from reference import CHANNELS, TURNS, apply, footprints, read_recipe, work
+from reference import (
+    CHANNELS, TURNS, apply, changed_channels, footprints, fused_lines, read_recipe, work,
+)
 
 rng = random.Random(1)
 MAX_SIDE = 1_000_000_000
@@ -146,6 +148,27 @@ def random_stain():
     return "\n".join(lines + [f"table {name} {levels}" for name, levels in TABLES.items()])
 
 
+def random_passes():
+    """Returns repairs of a few spots that often overlap, with a few other steps among them."""
+    spots = [
+        f"inside {rng.choice(['rect', 'ellipse'])} {rng.randint(-2, 6)} {rng.randint(-2, 5)} "
+        f"{rng.randint(2, 7)} {rng.randint(2, 7)} feather {rng.choice([0, 0, 0, 1, 2])}"
+        for _ in range(rng.randint(2, 4))
+    ]
+
+    # Many of these cancel, or give the same levels in either order.
+    tones = ["invert", "invert", "brightness 9", "brightness 30", "gain 2", "gain 0", "gain 1"]
+    lines = []
+    for _ in range(rng.randint(3, 14)):
+        tone = rng.choice([*tones, random_tone()])
+        only = rng.choice(["", ""] + [f" on {name}" for name in CHANNELS])
+        other = rng.choice([random_change(False) + random_mask(), "flip vertical\nflip vertical"])
+        lines.append(f"{tone}{only} {rng.choice(spots)}" if rng.random() < 0.9 else other)
+
+    lines.append(rng.choice(["", "crop 2 1 6 6", "crop 0 2 8 5 then turn left"]))
+    return "\n".join(lines + [f"table {name} {levels}" for name, levels in TABLES.items()])
+
+
 def random_scan(width, height):
     rows = [
         [tuple(rng.randrange(256) for _ in CHANNELS) for _ in range(width)] for _ in range(height)
@@ -217,10 +240,6 @@ def as_values(words):
     return [float(word) if re.fullmatch(r"[-+.\d]+", word) else word for word in words]
 
 
-def changed_channels(step):
-    return {at for v in range(256) for at, new in enumerate(step.change((v, v, v))) if new != v}
-
-
 def check_soft_step(step, sources, previous):
     """Checks a shorter step that has a soft mask, given its lines and the step before it."""
     for source in sources:
@@ -229,10 +248,10 @@ def check_soft_step(step, sources, previous):
     if step.words[0] == "mix":
         return
 
-    channels = [changed_channels(source) for source in sources]
+    channels = [changed_channels(source.change) for source in sources]
     assert all(channels) and sum(map(len, channels)) == len(set().union(*channels))
     if previous and previous.mask == step.mask and previous.words[0] != "mix":
-        assert changed_channels(previous) & channels[0]
+        assert changed_channels(previous.change) & channels[0]
 
 
 def check_notes(listing, original, shorter, scan):
@@ -247,6 +266,8 @@ def check_notes(listing, original, shorter, scan):
     by_line = {step.line: step for step in original}
     assert sorted(sum(sources, idle + canceled)) == list(by_line)
     assert canceled in ([], [step.line for step in original if step.move])
+    corrections = [lines for step, lines in zip(shorter, sources) if not step.move]
+    assert corrections == fused_lines(original, *size)
 
     rest = [step for step in original if step.line not in idle]
     assert apply(rest, scan) == apply(original, scan)
@@ -339,6 +360,9 @@ def cases():
 
     for _ in range(80):
         yield random_stain(), random_scan(8, 6)
+
+    for _ in range(250):
+        yield random_passes(), random_scan(9, 8)
 
 
 for recipe, scan in cases():

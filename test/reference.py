@@ -1,11 +1,10 @@
-"""Reads and applies a recipe slowly, from README.md's words alone. It's for model.py.
+"""Reads, applies and fuses a recipe slowly, from README.md's words alone. It's for model.py.
 
 It shares nothing with the program, so it sees a slip that the printer and the parser both make.
 It only has to read recipes that are right.
 """
 import bisect
 import functools
-import math
 from collections import namedtuple
 from fractions import Fraction
 
@@ -17,7 +16,7 @@ Mask = namedtuple("Mask", "side outline left top width height feather")
 
 
 def level(exact):
-    return max(0, min(255, math.floor(exact + Fraction(1, 2))))
+    return max(0, min(255, int((2 * exact + 1) // 2)))
 
 
 def columns(rows):
@@ -158,7 +157,7 @@ def strength(mask, x, y):
         held = sum(holds(mask, inset, x, y) for inset in insets)
     else:  # There are too many shapes to try them all.
         held = bisect.bisect(insets, False, key=lambda inset: not holds(mask, inset, x, y))
-    share = Fraction(held, len(insets))
+    share = Fraction(held, len(insets)) if mask.feather else held
     return share if mask.side == "inside" else 1 - share
 
 
@@ -218,3 +217,130 @@ def footprints(steps, width, height):
 
     kept = {place for row in rows for place in row}
     return {line: {place: shares[place] for place in kept} for line, shares in touched.items()}
+
+
+@functools.lru_cache(100)
+def changed_channels(change):
+    return {at for v in range(256) for at, new in enumerate(change((v, v, v))) if new != v}
+
+
+def carried(mask, words, width, height):
+    """Moves a mask's frame through one step of geometry, on a picture of the given size."""
+    left, top, across, down = mask[2:6]
+    if words[0] == "crop":
+        left, top = left - int(words[1]), top - int(words[2])
+        width, height, words = int(words[3]), int(words[4]), words[6:]
+
+    right, bottom = width - left - across, height - top - down
+    frame = {
+        "": (left, top, across, down),
+        "turn right": (bottom, left, down, across),
+        "turn left": (top, right, down, across),
+        "turn half": (right, bottom, across, down),
+        "flip horizontal": (right, top, across, down),
+        "flip vertical": (left, bottom, across, down),
+        "flip diagonal": (top, left, down, across),
+        "flip antidiagonal": (bottom, right, down, across),
+    }[" ".join(words)]
+    return Mask(mask.side, mask.outline, *frame, mask.feather)
+
+
+def on_kept_picture(steps, width, height):
+    """Returns the kept pixels, and the corrections that touch them, with their masks there."""
+    moved = []
+    for step in steps:
+        if step.move:
+            moved = [
+                each._replace(mask=each.mask and carried(each.mask, step.words, width, height))
+                for each in moved
+            ]
+            rows = step.move([[None] * width] * height)
+            width, height = len(rows[0]), len(rows)
+        else:
+            moved.append(step)
+
+    places, kept = [(x, y) for x in range(width) for y in range(height)], []
+    for step in moved:
+        mask, shares = step.mask, {strength(step.mask, *place) for place in places}
+        if shares == {0}:
+            continue
+        if shares == {1}:
+            mask = None
+        elif mask.outline == "rect" and not mask.feather:
+            xs, ys = zip(*(place for place in places if holds(mask, 0, *place)))
+            mask = Mask(mask.side, "rect", min(xs), min(ys), len(set(xs)), len(set(ys)), 0)
+        kept.append(step._replace(mask=mask))
+
+    return places, kept
+
+
+# A step of the shorter recipe.
+Fused = namedtuple("Fused", "lines is_tone change mask")
+
+
+def is_repair(step):
+    return step.is_tone and step.mask and step.mask.side == "inside"
+
+
+def share_a_channel(a, b):
+    return bool(changed_channels(a.change) & changed_channels(b.change))
+
+
+def can_swap(a, b, places):
+    """Whether two spot repairs may change places, which isn't always so if they overlap."""
+    if not any(strength(a.mask, *place) and strength(b.mask, *place) for place in places):
+        return True
+    if not share_a_channel(a, b):
+        return True
+
+    in_both_frames = [p for p in places if is_tested(a.mask, *p) and is_tested(b.mask, *p)]
+    soft_masks = [mask for mask in (a.mask, b.mask) if mask.feather]
+    if any(strength(mask, *place) < 1 for mask in soft_masks for place in in_both_frames):
+        return False
+    return all(a.change(b.change((v,) * 3)) == b.change(a.change((v,) * 3)) for v in range(256))
+
+
+def joined(first, second):
+    red, green, blue = zip(*(second.change(first.change((v, v, v))) for v in range(256)))
+    return first._replace(
+        lines=sorted(first.lines + second.lines),
+        change=lambda pixel: (red[pixel[0]], green[pixel[1]], blue[pixel[2]]),
+    )
+
+
+def fuse_once(steps, places):
+    done = []
+    for step in steps:
+        is_soft = step.mask and step.mask.feather
+        if is_soft and step.is_tone and not changed_channels(step.change):
+            continue
+
+        at = len(done) - 1
+        while at >= 0 and is_repair(step) and is_repair(done[at]) and done[at].mask != step.mask:
+            at -= 1
+        if (
+            at >= 0 and step.is_tone and done[at].is_tone and done[at].mask == step.mask
+            and not (is_soft and share_a_channel(done[at], step))
+            and all(can_swap(step, between, places) for between in done[at + 1:])
+        ):
+            done[at] = joined(done[at], step)
+        else:
+            done.append(step)
+            at = -1
+
+        if done[at].is_tone and not changed_channels(done[at].change):
+            del done[at]
+
+    return done
+
+
+def fused_lines(steps, width, height):
+    """The lines that each correction of the shorter recipe should name, in order."""
+    places, kept = on_kept_picture(steps, width, height)
+    steps = [
+        Fused([each.line], each.words[0] not in ("mix", "grayscale"), each.change, each.mask)
+        for each in kept
+    ]
+    while len(shorter := fuse_once(steps, places)) < len(steps):
+        steps = shorter
+    return [step.lines for step in steps]
