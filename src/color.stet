@@ -322,15 +322,27 @@ pub fn Change.shares_channel_with(self, other: Change) -> Bool {
   Channel.all.any(channel => @alters(channel) and other.alters(channel))
 }
 
-// Whether two tone changes give the same levels in either order, at full strength.
+// Says that two changes give the same color in either order, at full strength.
+pub spec fn commute(a: Change, b: Change) -> Bool {
+  every pixel: Pixel { a.apply(b.apply(pixel)) == b.apply(a.apply(pixel)) }
+}
+
 pub fn Change.commutes_with(self, other: Change) -> Bool {
   require @is_tone(), other.is_tone()
+  claim result == commute(self, other)
 
   for level in 0..256 {
+    invariant every tried: u8 {
+      if tried < level {
+        @apply(other.apply(gray(tried))) == other.apply(@apply(gray(tried)))
+      }
+    }
+
     pixel = gray(u8(level))
     if @apply(other.apply(pixel)) != other.apply(@apply(pixel)) { return false }
   }
 
+  proof grays_show_commuting(self, other)
   true
 }
 

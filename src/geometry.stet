@@ -165,3 +165,7 @@ pub fn View.then(self, next: View, picture: Dimensions) -> View {
   crop = @rect_before(next.crop) else panic("a crop of a crop is inside the picture")
   View { crop, orientation: @orientation.then(next.orientation) }
 }
+
+pub spec fn is_in(rect: Rect, x: Int, y: Int) -> Bool {
+  rect.left <= x < rect.left + rect.width and rect.top <= y < rect.top + rect.height
+}

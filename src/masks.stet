@@ -2,7 +2,7 @@
 part proofs/masks
 
 import ./color { Fraction, Strength }
-import ./geometry { Dimensions, Offset, Rect, Side, View, is_within, max_side, shown_at }
+import ./geometry { Dimensions, Offset, Rect, Side, View, is_in, is_within, max_side, shown_at }
 
 pub type Outline = rect | ellipse
 
@@ -284,17 +284,44 @@ pub fn Mask.trimmed(self, picture: Dimensions) -> Mask {
 // A rectangle that lies on some picture.
 pub type Area = Rect where it.fits(Dimensions { width: max_side, height: max_side })
 
-// Whether a shape is soft, and short of its full strength somewhere in an area.
+// Says that a shape is soft, and short of its full strength somewhere in a rectangle.
+pub spec fn has_fade_in(shape: Shape, area: Rect) -> Bool {
+  shape.feather > 0 and any x: Int, y: Int {
+    is_in(area, x, y) and strength_at(:inside(shape), x, y) != :full
+  }
+}
+
+pub spec fn share_a_pixel(a: Shape, b: Shape, area: Rect) -> Bool {
+  any x: Int, y: Int {
+    is_in(area, x, y) and is_covered(:inside(a), x, y) and is_covered(:inside(b), x, y)
+  }
+}
+
 pub fn Shape.fades_in(self, area: Area) -> Bool {
+  claim result == has_fade_in(self, area)
+
   (_, x) = nearest_and_farthest(@frame.left, @frame.width, area.left, area.right())
   (_, y) = nearest_and_farthest(@frame.top, @frame.height, area.top, area.bottom())
+  prove every column: Int, row: Int {
+    if is_in(area, column, row) { depth_in(self, x, y) <= depth_in(self, column, row) }
+  } by {
+    nearer_is_deeper(self, x, y, column, row)
+  }
+
+  prove is_in(area, x, y)
   @feather > 0 and not @has(@feather, x, y)
 }
 
 // Bisects for the last position that passes, going from one that does toward one that's too far.
 inline fn last_passing(start: Offset, too_far: Offset, passes: fn(Offset) -> Bool) -> Offset {
+  proved require passes(start), start != too_far
+
   var good = start, bad = too_far
   while (bad - good).abs() > 1 {
+    invariant passes(good) and (bad == too_far or not passes(bad))
+    invariant start <= good < bad <= too_far or too_far <= bad < good <= start
+    decreases (bad - good).abs()
+
     middle = (good + bad) / 2
     if passes(middle) { good = middle } else { bad = middle }
   }
@@ -305,25 +332,77 @@ inline fn last_passing(start: Offset, too_far: Offset, passes: fn(Offset) -> Boo
 // The smallest rectangle around the pixels that a shape has in an area. The shape is widest on the
 // row that's nearest to its middle, and tallest on the nearest column.
 fn Shape.bounds_in(self, area: Area) -> Area? {
-  (x, _) = nearest_and_farthest(@frame.left, @frame.width, area.left, area.right())
-  (y, _) = nearest_and_farthest(@frame.top, @frame.height, area.top, area.bottom())
-  if not @has(0, x, y) { return none }
+  claim every x: Int, y: Int {
+    if is_in(area, x, y) and holds(self, 0, x, y) { result is some(bounds) and is_in(bounds, x, y) }
+  }
 
-  left = last_passing(x, area.left - 1, column => @has(0, column, y))
-  right = last_passing(x, area.right(), column => @has(0, column, y))
-  top = last_passing(y, area.top - 1, row => @has(0, x, row))
-  bottom = last_passing(y, area.bottom(), row => @has(0, x, row))
+  claim if result is some(bounds) {
+    area.left <= bounds.left
+      and bounds.right() <= area.right()
+      and area.top <= bounds.top
+      and bounds.bottom() <= area.bottom()
+  }
+
+  claim if result == area { spans(self, area) }
+
+  (near_x, _) = nearest_and_farthest(@frame.left, @frame.width, area.left, area.right())
+  (near_y, _) = nearest_and_farthest(@frame.top, @frame.height, area.top, area.bottom())
+  prove every x: Int, y: Int {
+    if is_in(area, x, y) and holds(self, 0, x, y) { holds(self, 0, near_x, near_y) }
+  } by {
+    nearer_is_deeper(self, x, y, near_x, near_y)
+  }
+
+  if not @has(0, near_x, near_y) { return none }
+
+  left = last_passing(near_x, area.left - 1, x => @has(0, x, near_y))
+  right = last_passing(near_x, area.right(), x => @has(0, x, near_y))
+  top = last_passing(near_y, area.top - 1, y => @has(0, near_x, y))
+  bottom = last_passing(near_y, area.bottom(), y => @has(0, near_x, y))
+  prove every x: Int, y: Int {
+    if is_in(area, x, y) and holds(self, 0, x, y) { left <= x <= right and top <= y <= bottom }
+  } by {
+    if x < left { nearer_is_deeper(self, x, y, left - 1, near_y) }
+    if x > right { nearer_is_deeper(self, x, y, right + 1, near_y) }
+    if y < top { nearer_is_deeper(self, x, y, near_x, top - 1) }
+    if y > bottom { nearer_is_deeper(self, x, y, near_x, bottom + 1) }
+  }
+
+  prove every x in left..=right { holds(self, 0, x, near_y) } by {
+    nearer_is_deeper(self, if x < near_x { left } else { right }, near_y, x, near_y)
+  }
+
+  prove every y in top..=bottom { holds(self, 0, near_x, y) } by {
+    nearer_is_deeper(self, near_x, if y < near_y { top } else { bottom }, near_x, y)
+  }
+
   Rect { left, top, width: right + 1 - left, height: bottom + 1 - top }
 }
 
 // Whether two shapes share a pixel of an area. This narrows the area to each shape in turn. If it
 // stops shrinking, one shape has a whole row of it and the other a whole column, and those cross.
 pub fn Shape.meets(self, other: Shape, area: Area) -> Bool {
+  claim result == share_a_pixel(self, other, area)
+
   var left_to_search = area
   loop {
+    invariant every x: Int, y: Int {
+      if is_in(area, x, y) and holds(self, 0, x, y) and holds(other, 0, x, y) {
+        is_in(left_to_search, x, y)
+      }
+    }
+
+    invariant area.left <= left_to_search.left and left_to_search.right() <= area.right()
+    invariant area.top <= left_to_search.top and left_to_search.bottom() <= area.bottom()
+    decreases left_to_search.width + left_to_search.height
+
     own_part = @bounds_in(left_to_search) else return false
     narrowed = other.bounds_in(own_part) else return false
-    if narrowed == left_to_search { return true }
+    if narrowed == left_to_search {
+      proof spanning_shapes_cross(self, other, narrowed, area)
+      return true
+    }
+
     left_to_search = narrowed
   }
 }

@@ -1,10 +1,12 @@
 // Shortens a recipe without changing a pixel of what it makes.
-part proofs/optimizer
+part proofs/optimizer, proofs/fusing
 
 import ./grids { Grid, spent_on }
-import ./geometry { Dimensions, Rect, View, is_within, shown_at }
-import ./masks { Mask, Shape, has_feather, is_trimmed, strength_at }
-import ./color { Change, Channel, Pixel, composed, is_altered_by, is_idle, share_a_channel }
+import ./geometry { Dimensions, Rect, View, is_in, is_within, shown_at }
+import ./masks { Mask, Shape, has_fade_in, has_feather, is_trimmed, share_a_pixel, strength_at }
+import ./color {
+  Change, Channel, Pixel, commute, composed, is_altered_by, is_idle, share_a_channel,
+}
 import ./recipes {
   Correction, Dose, Recipe, Step, changes_at, color_after, dose_at, geometry_lines, mixes_fed,
   origin, size_after, times_named,
@@ -157,24 +159,62 @@ pub spec fn is_equivalent(a: [Step], b: [Step], size: Dimensions) -> Bool {
   }
 }
 
-spec fn are_fusable(a: Step, b: Step) -> Bool {
-  a.action is :correct(first)
-    and b.action is :correct(second)
-    and first.change is not :mix(_)
+spec fn are_fusable(first: Correction, second: Correction) -> Bool {
+  first.change is not :mix(_)
     and second.change is not :mix(_)
     and first.mask == second.mask
     and not (has_feather(first.mask) and share_a_channel(first.change, second.change))
 }
 
-// Says that every tone change does something, and that no two in a row have the same mask, unless
-// it's soft and there's a channel that they both change.
-pub spec fn is_fused(steps: [Step]) -> Bool {
-  (every step in steps {
-    if step.action is :correct(correction) { not is_idle(correction.change) }
-  }) and every at in 1..steps.size { not are_fusable(steps[at - 1], steps[at]) }
+// Says that a correction and a step are repairs of different spots, and that they share no pixel or
+// no channel, or else commute and don't fade where their frames overlap.
+spec fn may_pass(correction: Correction, step: Step, picture: Dimensions) -> Bool {
+  opaque
+
+  claim if result {
+    step.action is :correct(other) and other.mask != correction.mask
+  }
+
+  step.action is :correct(other)
+    and correction.change is not :mix(_)
+    and other.change is not :mix(_)
+    and correction.mask is :inside(spot)
+    and other.mask is :inside(other_spot)
+    and spot != other_spot
+    and if spot.frame.overlap(other_spot.frame)?.clipped(picture) is some(area) {
+      not share_a_pixel(spot, other_spot, area)
+        or not share_a_channel(correction.change, other.change)
+        or (commute(correction.change, other.change)
+          and not has_fade_in(spot, area)
+          and not has_fade_in(other_spot, area))
+    }
+}
+
+// Says that a correction that comes after the steps could join the one at `at`.
+spec fn could_join(correction: Correction, steps: [Step], at: Int, picture: Dimensions) -> Bool {
+  0 <= at < steps.size
+    and steps[at].action is :correct(earlier)
+    and are_fusable(earlier, correction)
+    and every between in at + 1..steps.size { may_pass(correction, steps[between], picture) }
+}
+
+spec fn has_partner(correction: Correction, steps: [Step], picture: Dimensions) -> Bool {
+  opaque
+  any at in 0..steps.size { could_join(correction, steps, at, picture) }
+}
+
+// Says that every tone change does something, and that none could join an earlier one.
+pub spec fn is_fused(steps: [Step], picture: Dimensions) -> Bool {
+  every at, step in steps {
+    if step.action is :correct(correction) {
+      not is_idle(correction.change) and not has_partner(correction, steps[..at], picture)
+    }
+  }
 }
 
 fn can_fuse(first: Correction, second: Correction) -> Bool {
+  claim result == are_fusable(first, second)
+
   if not (first.change.is_tone() and second.change.is_tone() and first.mask == second.mask) {
     return false
   }
@@ -190,6 +230,10 @@ fn spot_of(correction: Correction) -> Shape? {
 
 // Whether a correction can go ahead of a step. Only spot repairs do, and only if no pixel changes.
 fn can_pass(correction: Correction, step: Step, picture: Dimensions) -> Bool {
+  claim if step.action is :correct(other) and other.mask != correction.mask {
+    result == may_pass(correction, step, picture)
+  }
+
   :correct(other) = step.action else return false
   spot = spot_of(correction) else return false
   other_spot = spot_of(other) else return false
@@ -205,7 +249,17 @@ fn can_pass(correction: Correction, step: Step, picture: Dimensions) -> Bool {
 // The position of the step that a correction joins, and that step's own correction. It's the last
 // step, or for a spot repair, the latest on its spot.
 fn partner_of(correction: Correction, recipe: Recipe) -> (Size, Correction)? {
+  claim match result {
+    some((at, earlier)) => could_join(correction, recipe.steps, at, recipe.final_size)
+      and recipe.steps[at].action == :correct(earlier)
+    none => not has_partner(correction, recipe.steps, recipe.final_size)
+  }
+
   for at, step in reverse recipe.steps {
+    invariant every passed in at..recipe.steps.size {
+      recipe.steps[passed].action is :correct(other) and other.mask != correction.mask
+    }
+
     :correct(earlier) = step.action else return none
     if earlier.mask == correction.mask {
       can_join = can_fuse(earlier, correction)
@@ -219,6 +273,34 @@ fn partner_of(correction: Correction, recipe: Recipe) -> (Size, Correction)? {
   none
 }
 
+spec fn has_masks_of(masks: Set<Mask>, steps: [Step]) -> Bool {
+  every step in steps {
+    if step.action is :correct(correction) { masks.has(correction.mask) }
+  }
+}
+
+// Says that `new` does what `steps` and then a correction would, with no more work.
+spec fn stands_for(
+  new: [Step],
+  steps: [Step],
+  correction: Correction,
+  scan_size: Dimensions,
+) -> Bool {
+  opaque
+  picture = size_after(scan_size, steps)
+  size_after(scan_size, new) == picture
+    and (every x: Int, y: Int {
+      if is_within(picture, x, y) {
+        origin(new, x, y) == origin(steps, x, y)
+          and act_alike(changes_at(new, x, y), changes_at(steps, x, y) + dose_at(correction, x, y))
+      }
+    })
+    and every task: Task {
+      work_of(task, scan_size, new)
+        <= work_of(task, scan_size, steps) + covered_in(reach(task, correction), picture.rect())
+    }
+}
+
 // Adds a correction to a recipe, as part of an earlier step if the two can be fused.
 fn add_fused(
   edit recipe: Recipe,
@@ -226,29 +308,22 @@ fn add_fused(
   lines: [Int],
   edit masks_seen: Set<Mask>,
 ) {
+  proved require has_masks_of(masks_seen, recipe.steps)
+  claim has_masks_of(masks_seen, recipe.steps)
   claim recipe.scan_size == old recipe.scan_size and recipe.final_size == old recipe.final_size
   claim recipe.steps.size <= (old recipe.steps).size + 1
-  claim if is_fused(old recipe.steps) { is_fused(recipe.steps) }
+  claim if is_fused(old recipe.steps, recipe.final_size)
+      and recipe.steps.size > (old recipe.steps).size {
+    is_fused(recipe.steps, recipe.final_size)
+  }
+
   claim if is_cropped_first(old recipe)
       and correction.mask is not :nowhere
       and is_trimmed(correction.mask, recipe.final_size) {
     is_cropped_first(recipe)
   }
 
-  claim every x: Int, y: Int {
-    origin(recipe.steps, x, y) == origin(old recipe.steps, x, y)
-      and act_alike(
-        changes_at(recipe.steps, x, y),
-        changes_at(old recipe.steps, x, y) + dose_at(correction, x, y),
-      )
-  }
-
-  claim every task: Task {
-    work_of(task, recipe.scan_size, recipe.steps)
-      <= work_of(task, recipe.scan_size, old recipe.steps)
-        + covered_in(reach(task, correction), recipe.final_size.rect())
-  }
-
+  claim stands_for(recipe.steps, old recipe.steps, correction, recipe.scan_size)
   claim every line: Int {
     times_named(recipe.steps, line) <= times_named(old recipe.steps, line) + lines.count_of(line)
   }
@@ -257,6 +332,9 @@ fn add_fused(
     if step.action is :remap(_) { (old recipe.steps).has(step) }
   }
 
+  spec before = recipe.steps
+  proof idle_needs_no_step(before, correction, recipe.scan_size)
+
   // With any other mask, a neutral tone change joins its partner, if it has one.
   if correction.mask.is_soft() and correction.change.is_neutral_tone() { return }
 
@@ -264,14 +342,26 @@ fn add_fused(
   is_new_mask = masks_seen.add(correction.mask)
   if not is_new_mask and partner_of(correction, recipe) is some((at, earlier)) {
     change = composed(earlier.change, correction.change)
-    proof fusing_is_exact(earlier, correction, change)
     if change.is_neutral_tone() {
       recipe.remove_correction(at)
+      proof canceling_is_exact(before, at, earlier, correction, change, recipe.scan_size)
     } else {
       recipe.amend_correction(at, change, lines)
+      proof joining_is_exact(
+        before,
+        at,
+        earlier,
+        correction,
+        change,
+        recipe.steps[at],
+        recipe.scan_size,
+      )
     }
   } else if not correction.change.is_neutral_tone() {
+    prove not has_partner(correction, before, recipe.final_size)
     recipe.add(Step { action: :correct(correction), lines })
+    proof adding_is_exact(before, recipe.steps[before.size], correction, recipe.scan_size)
+    prove every at in 0..=before.size { recipe.steps[..at] == before[..at] }
   }
 }
 
@@ -281,7 +371,8 @@ fn fuse_tones(recipe: Recipe) -> Recipe {
   claim result.scan_size == recipe.scan_size and result.final_size == recipe.final_size
   claim is_equivalent(result.steps, recipe.steps, recipe.final_size)
   claim result.steps.size <= recipe.steps.size and does_no_more_work(result, recipe)
-  claim is_cropped_first(result) and is_fused(result.steps)
+  claim is_cropped_first(result)
+  claim if result.steps.size == recipe.steps.size { is_fused(result.steps, result.final_size) }
   claim every line: Int {
     times_named(result.steps, line) <= times_named(recipe.steps, line)
   }
@@ -301,7 +392,8 @@ fn fuse_tones(recipe: Recipe) -> Recipe {
     invariant fused.final_size == size_after(recipe.scan_size, recipe.steps[..at])
     invariant is_equivalent(fused.steps, recipe.steps[..at], fused.final_size)
     invariant at == 0 or fused.final_size == recipe.final_size
-    invariant is_cropped_first(fused) and is_fused(fused.steps)
+    invariant is_cropped_first(fused) and has_masks_of(masks_seen, fused.steps)
+    invariant if fused.steps.size == at { is_fused(fused.steps, recipe.final_size) }
     invariant every task: Task {
       work_of(task, recipe.scan_size, fused.steps)
         <= work_of(task, recipe.scan_size, recipe.steps[..at])
@@ -330,12 +422,18 @@ pub fn shorten(recipe: Recipe) -> Recipe {
   claim result.scan_size == recipe.scan_size and result.final_size == recipe.final_size
   claim is_equivalent(result.steps, recipe.steps, recipe.final_size)
   claim result.steps.size <= recipe.steps.size and does_no_more_work(result, recipe)
-  claim is_cropped_first(result) and is_fused(result.steps)
+  claim is_cropped_first(result) and is_fused(result.steps, result.final_size)
   claim names_lines_of(result.steps, recipe.steps)
 
   // Fusing can clear the way for a repair that an overlap held back, so it's done until none joins.
   var shorter = crop_first(recipe)
   loop {
+    invariant shorter.scan_size == recipe.scan_size and shorter.final_size == recipe.final_size
+    invariant is_equivalent(shorter.steps, recipe.steps, recipe.final_size)
+    invariant shorter.steps.size <= recipe.steps.size and does_no_more_work(shorter, recipe)
+    invariant is_cropped_first(shorter) and names_lines_of(shorter.steps, recipe.steps)
+    decreases shorter.steps.size
+
     steps_before = shorter.steps.size
     shorter = fuse_tones(shorter)
     if shorter.steps.size == steps_before { return shorter }

@@ -45,3 +45,55 @@ pub proof fn idle_at_any_strength(change: Change) {
     every strength: Strength, pixel: Pixel { change.apply_at(strength, pixel) == pixel }
   }
 }
+
+// A tone change treats each channel by itself.
+proof fn channel_stands_alone(change: Change, pixel: Pixel, other: Pixel, channel: Channel) {
+  require change.is_tone(), level_of(pixel, channel) == level_of(other, channel)
+  claim level_of(change.apply(pixel), channel) == level_of(change.apply(other), channel)
+}
+
+proof fn grays_show_commuting(a: Change, b: Change) {
+  require a.is_tone(), b.is_tone()
+  require every level: u8 {
+    a.apply(b.apply(gray(level))) == b.apply(a.apply(gray(level)))
+  }
+
+  claim commute(a, b)
+
+  prove every pixel: Pixel { a.apply(b.apply(pixel)) == b.apply(a.apply(pixel)) } by {
+    prove every channel: Channel {
+      level_of(a.apply(b.apply(pixel)), channel) == level_of(b.apply(a.apply(pixel)), channel)
+    } by {
+      like = gray(level_of(pixel, channel))
+      channel_stands_alone(a, pixel, like, channel)
+      channel_stands_alone(b, pixel, like, channel)
+      channel_stands_alone(a, b.apply(pixel), b.apply(like), channel)
+      channel_stands_alone(b, a.apply(pixel), a.apply(like), channel)
+    }
+  }
+}
+
+// Tone changes that move different channels can be made in either order, at any strengths.
+pub proof fn either_order_will_do(
+  a: Change,
+  at_a: Strength,
+  b: Change,
+  at_b: Strength,
+  pixel: Pixel,
+) {
+  require a.is_tone(), b.is_tone(), not share_a_channel(a, b)
+  claim a.apply_at(at_a, b.apply_at(at_b, pixel)) == b.apply_at(at_b, a.apply_at(at_a, pixel))
+
+  (after_a, after_b) = (a.apply_at(at_a, pixel), b.apply_at(at_b, pixel))
+  prove every channel: Channel {
+    level_of(a.apply_at(at_a, after_b), channel) == level_of(b.apply_at(at_b, after_a), channel)
+  } by {
+    if is_altered_by(a, channel) {
+      channel_stands_alone(a, after_b, pixel, channel)
+      blends_alike(a, after_b, a, pixel, at_a, channel)
+    } else {
+      channel_stands_alone(b, after_a, pixel, channel)
+      blends_alike(b, after_a, b, pixel, at_b, channel)
+    }
+  }
+}

@@ -108,3 +108,29 @@ proof fn depth_moves(a: Shape, x: Int, y: Int, b: Shape, column: Int, row: Int) 
     ellipse_turns(place.0.0, place.1.0, a.frame.width - 2 * inset, a.frame.height - 2 * inset)
   }
 }
+
+// The pixel of a rectangle that's nearest to a shape's middle.
+spec fn nearest_in(shape: Shape, area: Rect) -> (Int, Int) {
+  Rect { left, top, width, height } = shape.frame
+  (
+    max(area.left, min(left + width / 2, area.left + area.width - 1)),
+    max(area.top, min(top + height / 2, area.top + area.height - 1)),
+  )
+}
+
+// Says that a shape has a whole row of a rectangle, and a whole column.
+spec fn spans(shape: Shape, area: Rect) -> Bool {
+  (column, row) = nearest_in(shape, area)
+  (every x in area.left..area.left + area.width { holds(shape, 0, x, row) })
+    and every y in area.top..area.top + area.height { holds(shape, 0, column, y) }
+}
+
+proof fn spanning_shapes_cross(a: Shape, b: Shape, part: Rect, area: Rect) {
+  require spans(a, part), spans(b, part)
+  require area.left <= part.left and part.right() <= area.right()
+  require area.top <= part.top and part.bottom() <= area.bottom()
+  claim share_a_pixel(a, b, area)
+
+  (x, y) = (nearest_in(b, part).0, nearest_in(a, part).1)
+  prove is_in(area, x, y) and is_covered(:inside(a), x, y) and is_covered(:inside(b), x, y)
+}

@@ -1,5 +1,5 @@
-// Why fusing changes no pixel, and why moving the geometry first adds no work. A pinned correction
-// is charged for the pixels that it reaches within the crop so far, and a crop can only shrink.
+// Why moving the geometry first adds no work. A pinned correction is charged for the pixels that it
+// reaches within the crop so far, and a crop can only shrink.
 part of optimizer
 
 spec fn pinned_work(task: Task, pinned: [Pinned], crop: Rect) -> Int {
@@ -56,36 +56,5 @@ proof fn placing_adds_no_work(pinned: Correction, placed: Correction, view: View
     seen = reach(task, pinned).after(view)
     view_keeps_count(seen, reach(task, pinned), view)
     covers_no_more(reach(task, placed), view.size().rect(), seen, view.size().rect())
-  }
-}
-
-proof fn fusing_is_exact(first: Correction, second: Correction, both: Change) {
-  require first.change.is_tone(), second.change.is_tone()
-  require not (has_feather(second.mask) and share_a_channel(first.change, second.change))
-  require every pixel: Pixel {
-    both.apply(pixel) == second.change.apply(first.change.apply(pixel))
-  }
-
-  claim every x: Int, y: Int, pixel: Pixel {
-    strength = strength_at(second.mask, x, y)
-    both.apply_at(strength, pixel)
-      == second.change.apply_at(strength, first.change.apply_at(strength, pixel))
-  } by {
-    if has_feather(second.mask) {
-      color.one_blend_is_enough(
-        first.change,
-        second.change,
-        both,
-        strength_at(second.mask, x, y),
-        pixel,
-      )
-    }
-  }
-
-  // So a soft step that couldn't join the one before it still can't.
-  claim every channel: Channel {
-    if has_feather(second.mask) and is_altered_by(first.change, channel) {
-      is_altered_by(both, channel)
-    }
   }
 }

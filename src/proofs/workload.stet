@@ -15,14 +15,12 @@ proof fn sum_within(f: fn(Int) -> Int, from: Int, to: Int, g: fn(Int) -> Int, lo
   if from < to { sum_within(f, from, to - 1, g, low, high) }
 }
 
-pub spec fn is_in(rect: Rect, x: Int, y: Int) -> Bool {
-  rect.left <= x < rect.left + rect.width and rect.top <= y < rect.top + rect.height
-}
-
 // If each pixel that's counted on one side is also counted on the other, that side has no more.
 pub proof fn covers_no_more(a: Mask, in_a: Rect, b: Mask, in_b: Rect) {
   require every x: Int, y: Int {
-    if is_in(in_a, x, y) and is_covered(a, x, y) { is_in(in_b, x, y) and is_covered(b, x, y) }
+    if geometry.is_in(in_a, x, y) and is_covered(a, x, y) {
+      geometry.is_in(in_b, x, y) and is_covered(b, x, y)
+    }
   }
 
   claim covered_in(a, in_a) <= covered_in(b, in_b)
@@ -59,7 +57,7 @@ pub proof fn covers_no_more(a: Mask, in_a: Rect, b: Mask, in_b: Rect) {
 
 pub proof fn covers_all(mask: Mask, rect: Rect) {
   require every x: Int, y: Int {
-    if is_in(rect, x, y) { is_covered(mask, x, y) }
+    if geometry.is_in(rect, x, y) { is_covered(mask, x, y) }
   }
 
   claim covered_in(mask, rect) == rect.width * rect.height
@@ -72,7 +70,7 @@ pub proof fn covers_all(mask: Mask, rect: Rect) {
 
 pub proof fn covers_none(mask: Mask, rect: Rect) {
   require every x: Int, y: Int {
-    if is_in(rect, x, y) { not is_covered(mask, x, y) }
+    if geometry.is_in(rect, x, y) { not is_covered(mask, x, y) }
   }
 
   claim covered_in(mask, rect) == 0

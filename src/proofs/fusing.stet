@@ -1,0 +1,231 @@
+// Why fusing changes no pixel and adds no work. A correction is fused with its partner as if they
+// were neighbors, and the steps that it passed are then put back one at a time.
+part of optimizer
+
+proof fn fusing_is_exact(first: Correction, second: Correction, both: Change) {
+  require first.change.is_tone(), second.change.is_tone()
+  require not (has_feather(second.mask) and share_a_channel(first.change, second.change))
+  require every pixel: Pixel {
+    both.apply(pixel) == second.change.apply(first.change.apply(pixel))
+  }
+
+  claim every x: Int, y: Int, pixel: Pixel {
+    strength = strength_at(second.mask, x, y)
+    both.apply_at(strength, pixel)
+      == second.change.apply_at(strength, first.change.apply_at(strength, pixel))
+  } by {
+    if has_feather(second.mask) {
+      color.one_blend_is_enough(
+        first.change,
+        second.change,
+        both,
+        strength_at(second.mask, x, y),
+        pixel,
+      )
+    }
+  }
+}
+
+proof fn adding_is_exact(steps: [Step], step: Step, correction: Correction, scan_size: Dimensions) {
+  require step.action == :correct(correction)
+  claim stands_for(steps + [step], steps, correction, scan_size)
+}
+
+proof fn idle_needs_no_step(steps: [Step], correction: Correction, scan_size: Dimensions) {
+  claim if is_idle(correction.change) { stands_for(steps, steps, correction, scan_size) }
+
+  color.idle_at_any_strength(correction.change)
+}
+
+spec fn corrected(correction: Correction, pixel: Pixel, x: Int, y: Int) -> Pixel {
+  correction.change.apply_at(strength_at(correction.mask, x, y), pixel)
+}
+
+proof fn tone_comes_last(doses: [Dose], tone: Correction, x: Int, y: Int) {
+  require tone.change is not :mix(_)
+  claim every pixel: Pixel {
+    color_after(doses + dose_at(tone, x, y), pixel)
+        == corrected(tone, color_after(doses, pixel), x, y)
+      and mixes_fed(doses + dose_at(tone, x, y), pixel) == mixes_fed(doses, pixel)
+  }
+}
+
+proof fn passing_is_exact(
+  correction: Correction,
+  step: Step,
+  other: Correction,
+  picture: Dimensions,
+  x: Int,
+  y: Int,
+) {
+  require may_pass(correction, step, picture), step.action == :correct(other)
+  require is_within(picture, x, y)
+  claim correction.change is not :mix(_) and other.change is not :mix(_)
+  claim every pixel: Pixel {
+    corrected(correction, corrected(other, pixel, x, y), x, y)
+      == corrected(other, corrected(correction, pixel, x, y), x, y)
+  } by {
+    (own_strength, other_strength) =
+      (strength_at(correction.mask, x, y), strength_at(other.mask, x, y))
+    if not share_a_channel(correction.change, other.change) {
+      color.either_order_will_do(
+        correction.change, own_strength, other.change, other_strength, pixel,
+      )
+    } else if own_strength is not :zero
+        and other_strength is not :zero
+        and correction.mask is :inside(spot)
+        and other.mask is :inside(other_spot) {
+      prove is_in(spot.frame, x, y) and is_in(other_spot.frame, x, y)
+      prove spot.frame.overlap(other_spot.frame)?.clipped(picture) is some(area)
+        and is_in(area, x, y)
+        and share_a_pixel(spot, other_spot, area)
+      prove commute(correction.change, other.change)
+      prove own_strength is :full and other_strength is :full
+    }
+  }
+}
+
+proof fn one_step_goes_back(
+  new: [Step],
+  steps: [Step],
+  passed: Step,
+  correction: Correction,
+  scan_size: Dimensions,
+) {
+  picture = size_after(scan_size, steps)
+
+  require stands_for(new, steps, correction, scan_size), may_pass(correction, passed, picture)
+
+  claim stands_for(new + [passed], steps + [passed], correction, scan_size)
+
+  if passed.action is :correct(other) {
+    prove every x: Int, y: Int {
+      if is_within(picture, x, y) {
+        act_alike(
+          changes_at(new, x, y) + dose_at(other, x, y),
+          changes_at(steps, x, y) + dose_at(other, x, y) + dose_at(correction, x, y),
+        )
+      }
+    } by {
+      passing_is_exact(correction, passed, other, picture, x, y)
+      tone_comes_last(changes_at(new, x, y), other, x, y)
+      tone_comes_last(changes_at(steps, x, y), other, x, y)
+      tone_comes_last(changes_at(steps, x, y), correction, x, y)
+      tone_comes_last(changes_at(steps, x, y) + dose_at(other, x, y), correction, x, y)
+    }
+  }
+}
+
+proof fn passed_steps_go_back(
+  new: [Step],
+  steps: [Step],
+  passed: [Step],
+  correction: Correction,
+  scan_size: Dimensions,
+) {
+  decreases passed.size
+  require stands_for(new, steps, correction, scan_size)
+  require every step in passed { may_pass(correction, step, size_after(scan_size, steps)) }
+  claim stands_for(new + passed, steps + passed, correction, scan_size)
+
+  if passed.last() is some(last) {
+    earlier = passed[..passed.size - 1]
+    passed_steps_go_back(new, steps, earlier, correction, scan_size)
+    corrections_keep_size(steps, earlier, scan_size)
+    one_step_goes_back(new + earlier, steps + earlier, last, correction, scan_size)
+    prove new + passed == new + earlier + [last] and steps + passed == steps + earlier + [last]
+  }
+}
+
+proof fn corrections_keep_size(steps: [Step], more: [Step], scan_size: Dimensions) {
+  decreases more.size
+  require every step in more { step.action is :correct(_) }
+  claim size_after(scan_size, steps + more) == size_after(scan_size, steps)
+
+  if more.last() is some(last) {
+    corrections_keep_size(steps, more[..more.size - 1], scan_size)
+    prove steps + more == steps + more[..more.size - 1] + [last]
+  }
+}
+
+spec fn is_composed(both: Change, first: Correction, second: Correction) -> Bool {
+  both is :lookup(_) and every pixel: Pixel {
+    both.apply(pixel) == second.change.apply(first.change.apply(pixel))
+  }
+}
+
+proof fn neighbors_join(
+  front: [Step],
+  step: Step,
+  first: Correction,
+  second: Correction,
+  both: Change,
+  scan_size: Dimensions,
+) {
+  joined = Correction { ..first, change: both }
+
+  require step.action == :correct(first),
+    are_fusable(first, second),
+    is_composed(both, first, second)
+
+  claim every new: Step {
+    if new.action == :correct(joined) {
+      stands_for(front + [new], front + [step], second, scan_size)
+    }
+  }
+
+  claim if is_idle(both) { stands_for(front, front + [step], second, scan_size) }
+
+  fusing_is_exact(first, second, both)
+  color.idle_at_any_strength(both)
+  prove every x: Int, y: Int {
+    apart = changes_at(front, x, y) + dose_at(first, x, y) + dose_at(second, x, y)
+    act_alike(changes_at(front, x, y) + dose_at(joined, x, y), apart)
+      and if is_idle(both) { act_alike(changes_at(front, x, y), apart) }
+  } by {
+    tone_comes_last(changes_at(front, x, y), joined, x, y)
+    tone_comes_last(changes_at(front, x, y), first, x, y)
+    tone_comes_last(changes_at(front, x, y) + dose_at(first, x, y), second, x, y)
+  }
+}
+
+proof fn joining_is_exact(
+  steps: [Step],
+  at: Int,
+  first: Correction,
+  second: Correction,
+  both: Change,
+  new: Step,
+  scan_size: Dimensions,
+) {
+  require could_join(second, steps, at, size_after(scan_size, steps))
+  require steps[at].action == :correct(first), is_composed(both, first, second)
+  require new.action == :correct(Correction { ..first, change: both })
+  claim stands_for(steps.with_item_at(at, new), steps, second, scan_size)
+
+  (front, passed) = (steps[..at], steps[at + 1..])
+  prove steps == front + [steps[at]] + passed
+  prove steps.with_item_at(at, new) == front + [new] + passed
+  corrections_keep_size(front + [steps[at]], passed, scan_size)
+  neighbors_join(front, steps[at], first, second, both, scan_size)
+  passed_steps_go_back(front + [new], front + [steps[at]], passed, second, scan_size)
+}
+
+proof fn canceling_is_exact(
+  steps: [Step],
+  at: Int,
+  first: Correction,
+  second: Correction,
+  both: Change,
+  scan_size: Dimensions,
+) {
+  require could_join(second, steps, at, size_after(scan_size, steps))
+  require steps[at].action == :correct(first), is_composed(both, first, second), is_idle(both)
+  claim stands_for(steps.without(at), steps, second, scan_size)
+
+  (front, passed) = (steps[..at], steps[at + 1..])
+  prove steps == front + [steps[at]] + passed and steps.without(at) == front + passed
+  corrections_keep_size(front + [steps[at]], passed, scan_size)
+  neighbors_join(front, steps[at], first, second, both, scan_size)
+  passed_steps_go_back(front, front + [steps[at]], passed, second, scan_size)
+}
