@@ -1,5 +1,5 @@
 // Shortens a recipe without changing a pixel of what it makes.
-part proofs/optimizer, proofs/fusing
+part proofs/optimizer, proofs/fusing, proofs/lines
 
 import ./grids { Grid, spent_on }
 import ./geometry { Dimensions, Rect, View, is_in, is_within, shown_at }
@@ -8,8 +8,8 @@ import ./color {
   Change, Channel, Pixel, commute, composed, is_altered_by, is_idle, share_a_channel,
 }
 import ./recipes {
-  Correction, Dose, Recipe, Step, changes_at, color_after, dose_at, geometry_lines, mixes_fed,
-  origin, size_after, times_named,
+  Correction, Dose, Recipe, Step, changes_at, changes_by, is_numbered, color_after, dose_at,
+  geometry_lines, mixes_fed, origin, size_after, times_named,
 }
 import ./workload { Task, covered_in, covers_no_more, reach, view_keeps_count, work_of }
 
@@ -51,6 +51,49 @@ pub spec fn names_lines_of(a: [Step], b: [Step]) -> Bool {
   }
 }
 
+spec fn is_rising(lines: [Int]) -> Bool {
+  lines.size > 0 and every at in 1..lines.size { lines[at - 1] < lines[at] }
+}
+
+// Says that one correction starts above another, and ends above it too if they have the same mask.
+spec fn is_above(a: Step, b: Step) -> Bool {
+  if a.action is :correct(first) and b.action is :correct(second) {
+    a.lines.size > 0
+      and b.lines.size > 0
+      and a.lines[0] < b.lines[0]
+      and (first.mask != second.mask or a.lines[a.lines.size - 1] < b.lines[0])
+  }
+}
+
+// Says that the corrections keep the order of their first lines, and name their own in rising
+// order.
+pub spec fn is_in_order(steps: [Step]) -> Bool {
+  opaque
+  (every step in steps {
+    if step.action is :correct(_) { is_rising(step.lines) }
+  }) and every later in 0..steps.size, at in 0..later { is_above(steps[at], steps[later]) }
+}
+
+// Says that a correction does to each pixel just what the lines that it names did in the original.
+spec fn does_its_lines(step: Step, original: [Step], picture: Dimensions) -> Bool {
+  opaque
+  if step.action is :correct(correction) {
+    every x: Int, y: Int {
+      if is_within(picture, x, y) {
+        act_alike(dose_at(correction, x, y), changes_by_all(step.lines, original, x, y))
+      }
+    }
+  }
+}
+
+spec fn changes_by_all(lines: [Int], steps: [Step], x: Int, y: Int) -> [Dose] {
+  lines.flat_map(line => changes_by(line, steps, x, y))
+}
+
+pub spec fn comes_from(steps: [Step], original: [Step], picture: Dimensions) -> Bool {
+  every step in steps { does_its_lines(step, original, picture) }
+}
+
 // A correction whose mask is in the scan's coordinates, where no crop or turn can disturb it.
 data Pinned { correction: Correction, lines: List<Int> }
 
@@ -69,6 +112,9 @@ fn crop_first(recipe: Recipe) -> Recipe {
   claim has_same_coverage(result, recipe)
   claim result.steps.size <= recipe.steps.size and does_no_more_work(result, recipe)
   claim is_cropped_first(result) and names_lines_of(result.steps, recipe.steps)
+  claim if is_numbered(recipe.steps) {
+    is_in_order(result.steps) and comes_from(result.steps, recipe.steps, recipe.final_size)
+  }
 
   scan_size = recipe.scan_size
   var view = View.whole(scan_size), view_lines = List<Int>(), pinned = List<Pinned>()
@@ -92,6 +138,9 @@ fn crop_first(recipe: Recipe) -> Recipe {
       view_lines.count_of(line) + times_pinned(pinned, line)
         == times_named(recipe.steps[..at], line)
     }
+
+    invariant if is_numbered(recipe.steps) { pins_are_in_order(pinned, recipe.steps[at..]) }
+    invariant if is_numbered(recipe.steps) { pins_do_their_lines(pinned, recipe.steps[..at], view) }
 
     match step.action {
       :remap(next) => {
@@ -131,6 +180,16 @@ fn crop_first(recipe: Recipe) -> Recipe {
     invariant every line: Int {
       times_named(moved.steps, line) + times_pinned(pinned[at..], line)
         <= times_named(recipe.steps, line)
+    }
+
+    invariant if is_numbered(recipe.steps) { is_in_order(moved.steps) }
+    invariant if is_numbered(recipe.steps) { comes_from(moved.steps, recipe.steps, view.size()) }
+    invariant if is_numbered(recipe.steps) {
+      every placed in moved.steps, later in pinned[at..] {
+        if placed.action is :correct(_) {
+          placed.lines.size == 1 and placed.lines[0] < later.lines[0]
+        }
+      }
     }
 
     mask = each.correction.mask.after(view).trimmed(view.size())
@@ -328,6 +387,12 @@ fn add_fused(
     times_named(recipe.steps, line) <= times_named(old recipe.steps, line) + lines.count_of(line)
   }
 
+  claim every step: Step {
+    if step.action == :correct(correction) and step.lines == lines {
+      takes_in(recipe.steps, old recipe.steps, step)
+    }
+  }
+
   claim every step in recipe.steps {
     if step.action is :remap(_) { (old recipe.steps).has(step) }
   }
@@ -381,6 +446,13 @@ fn fuse_tones(recipe: Recipe) -> Recipe {
     if step.action is :remap(_) { recipe.steps.has(step) }
   }
 
+  claim if is_in_order(recipe.steps) { is_in_order(result.steps) }
+  claim every original: List<Step> {
+    if comes_from(recipe.steps, original, recipe.final_size) {
+      comes_from(result.steps, original, recipe.final_size)
+    }
+  }
+
   prove every at in 1..=recipe.steps.size {
     size_after(recipe.scan_size, recipe.steps[..at])
       == size_after(recipe.scan_size, recipe.steps[..1])
@@ -407,10 +479,22 @@ fn fuse_tones(recipe: Recipe) -> Recipe {
       if kept.action is :remap(_) { recipe.steps.has(kept) }
     }
 
+    invariant if is_in_order(recipe.steps) { is_in_order(fused.steps + recipe.steps[at..]) }
+    invariant every original: List<Step> {
+      if comes_from(recipe.steps, original, recipe.final_size) {
+        comes_from(fused.steps, original, recipe.final_size)
+      }
+    }
+
+    spec before = fused.steps
     match step.action {
       :remap(_) => fused.add(step)
       :correct(correction) => add_fused(edit fused, correction, step.lines, edit masks_seen)
     }
+
+    prove before + recipe.steps[at..] == before + [step] + recipe.steps[at + 1..]
+    proof order_is_kept(fused.steps, before, step, recipe.steps[at + 1..])
+    proof sources_are_kept(fused.steps, before, step, recipe.final_size)
   }
 
   fused
@@ -424,6 +508,9 @@ pub fn shorten(recipe: Recipe) -> Recipe {
   claim result.steps.size <= recipe.steps.size and does_no_more_work(result, recipe)
   claim is_cropped_first(result) and is_fused(result.steps, result.final_size)
   claim names_lines_of(result.steps, recipe.steps)
+  claim if is_numbered(recipe.steps) {
+    is_in_order(result.steps) and comes_from(result.steps, recipe.steps, recipe.final_size)
+  }
 
   // Fusing can clear the way for a repair that an overlap held back, so it's done until none joins.
   var shorter = crop_first(recipe)
@@ -432,6 +519,10 @@ pub fn shorten(recipe: Recipe) -> Recipe {
     invariant is_equivalent(shorter.steps, recipe.steps, recipe.final_size)
     invariant shorter.steps.size <= recipe.steps.size and does_no_more_work(shorter, recipe)
     invariant is_cropped_first(shorter) and names_lines_of(shorter.steps, recipe.steps)
+    invariant if is_numbered(recipe.steps) {
+      is_in_order(shorter.steps) and comes_from(shorter.steps, recipe.steps, recipe.final_size)
+    }
+
     decreases shorter.steps.size
 
     steps_before = shorter.steps.size

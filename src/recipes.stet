@@ -64,6 +64,20 @@ pub spec fn changes_at(steps: [Step], x: Int, y: Int) -> [Dose] {
   }
 }
 
+// What one line of a recipe does to the pixel that ends up at (x, y).
+pub spec fn changes_by(line: Int, steps: [Step], x: Int, y: Int) -> [Dose] {
+  last = steps.last() else return []
+  earlier = steps[..steps.size - 1]
+  match last.action {
+    :remap(view) => changes_by(line, earlier, shown_at(view, x, y).0, shown_at(view, x, y).1)
+    :correct(correction) => if last.lines == [line] {
+      dose_at(correction, x, y)
+    } else {
+      changes_by(line, earlier, x, y)
+    }
+  }
+}
+
 // The color that's left after making each change in turn.
 pub spec fn color_after(changes: [Dose], color: Pixel) -> Pixel {
   last = changes.last() else return color
@@ -76,6 +90,12 @@ pub spec fn mixes_fed(changes: [Dose], color: Pixel) -> [(Dose, Pixel)] {
   earlier = changes[..changes.size - 1]
   mixes_fed(earlier, color)
     + if last.change is :mix(_) { [(last, color_after(earlier, color))] } else { [] }
+}
+
+// Says that each step has one line, below that of the step before, as in a recipe that was read.
+pub spec fn is_numbered(steps: [Step]) -> Bool {
+  (every step in steps { step.lines.size == 1 })
+    and every later in 0..steps.size, at in 0..later { steps[at].lines[0] < steps[later].lines[0] }
 }
 
 // How many times the steps say that they came from a line.

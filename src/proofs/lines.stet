@@ -1,0 +1,170 @@
+// Why each shorter step names the lines that it came from, and why they stay in order.
+part of optimizer
+
+// Says that the pinned corrections have one line each, in order, above those of the steps to come.
+spec fn pins_are_in_order(pinned: [Pinned], to_come: [Step]) -> Bool {
+  (every each in pinned { each.lines.size == 1 })
+    and (every later in 0..pinned.size, at in 0..later {
+      pinned[at].lines[0] < pinned[later].lines[0]
+    })
+    and every each in pinned, step in to_come {
+      step.lines.size == 1 and each.lines[0] < step.lines[0]
+    }
+}
+
+spec fn pins_do_their_lines(pinned: [Pinned], steps: [Step], view: View) -> Bool {
+  every each in pinned, x: Int, y: Int {
+    if is_within(view.size(), x, y) {
+      each.lines.size == 1
+        and changes_by(each.lines[0], steps, x, y)
+          == dose_at(each.correction, shown_at(view, x, y).0, shown_at(view, x, y).1)
+    }
+  }
+}
+
+// Says that `both` is one lookup for two fusable steps, and names the lines of one and then the
+// other.
+spec fn is_joined(both: Step, a: Step, b: Step) -> Bool {
+  a.action is :correct(first)
+    and b.action is :correct(second)
+    and both.action is :correct(joined)
+    and are_fusable(first, second)
+    and is_composed(joined.change, first, second)
+    and joined.mask == first.mask
+    and both.lines == a.lines + b.lines
+}
+
+// Says that a step was added, or was left out with or without another, or joined an earlier one.
+spec fn takes_in(new: [Step], steps: [Step], step: Step) -> Bool {
+  opaque
+  new == steps + [step]
+    or new == steps
+    or (any at in 0..steps.size { new == steps.without(at) })
+    or any at in 0..steps.size { joins_at(new, steps, step, at) }
+}
+
+spec fn joins_at(new: [Step], steps: [Step], step: Step, at: Int) -> Bool {
+  0 <= at < steps.size
+    and new.size == steps.size
+    and new == steps.with_item_at(at, new[at])
+    and is_joined(new[at], steps[at], step)
+    and every between in at + 1..steps.size {
+      steps[between].action is :correct(other)
+        and step.action is :correct(own)
+        and other.mask != own.mask
+    }
+}
+
+proof fn order_survives_removal(steps: [Step], at: Int) {
+  require 0 <= at < steps.size, is_in_order(steps)
+  claim is_in_order(steps.without(at))
+}
+
+proof fn order_survives_joining(steps: [Step], at: Int, later: Int, both: Step) {
+  require 0 <= at < later < steps.size, is_in_order(steps), is_joined(both, steps[at], steps[later])
+  require every between in at + 1..later {
+    steps[between].action is :correct(other)
+      and steps[later].action is :correct(own)
+      and other.mask != own.mask
+  }
+
+  claim is_in_order(steps.without(later).with_item_at(at, both))
+
+  rest = steps.without(later)
+  order_survives_removal(steps, later)
+  prove is_above(steps[at], steps[later])
+  prove is_rising(both.lines)
+  prove every i in 0..at { is_above(rest[i], both) } by { prove is_above(steps[i], steps[at]) }
+  prove every i in at + 1..rest.size { is_above(both, rest[i]) } by {
+    prove is_above(rest[at], rest[i])
+    if i >= later { prove is_above(steps[later], steps[i + 1]) }
+  }
+}
+
+proof fn order_is_kept(new: [Step], steps: [Step], step: Step, to_come: [Step]) {
+  all = steps + [step] + to_come
+
+  require takes_in(new, steps, step)
+
+  claim if is_in_order(all) { is_in_order(new + to_come) }
+
+  if is_in_order(all) {
+    order_survives_removal(all, steps.size)
+    prove all.without(steps.size) == steps + to_come
+    prove every at in 0..steps.size { is_in_order(steps.without(at) + to_come) } by {
+      order_survives_removal(steps + to_come, at)
+      prove (steps + to_come).without(at) == steps.without(at) + to_come
+    }
+
+    prove every at in 0..steps.size {
+      if joins_at(new, steps, step, at) { is_in_order(new + to_come) }
+    } by {
+      order_survives_joining(all, at, steps.size, new[at])
+      prove (steps + to_come).with_item_at(at, new[at]) == new + to_come
+    }
+  }
+}
+
+// Changes that act alike can stand in for each other after any others.
+proof fn runs_follow_on(a: [Dose], b: [Dose], pixel: Pixel) {
+  decreases b.size
+  claim color_after(a + b, pixel) == color_after(b, color_after(a, pixel))
+  claim mixes_fed(a + b, pixel) == mixes_fed(a, pixel) + mixes_fed(b, color_after(a, pixel))
+
+  if b.last() is some(last) {
+    runs_follow_on(a, b[..b.size - 1], pixel)
+    prove a + b == a + b[..b.size - 1] + [last]
+  }
+}
+
+proof fn joined_step_does_its_lines(
+  both: Step,
+  a: Step,
+  b: Step,
+  original: [Step],
+  picture: Dimensions,
+) {
+  require is_joined(both, a, b)
+  require does_its_lines(a, original, picture), does_its_lines(b, original, picture)
+  claim does_its_lines(both, original, picture)
+
+  if a.action is :correct(first)
+      and b.action is :correct(second)
+      and both.action is :correct(joined) {
+    fusing_is_exact(first, second, joined.change)
+    prove every x: Int, y: Int {
+      if is_within(picture, x, y) {
+        act_alike(dose_at(joined, x, y), changes_by_all(both.lines, original, x, y))
+      }
+    } by {
+      (by_a, by_b) =
+        (changes_by_all(a.lines, original, x, y), changes_by_all(b.lines, original, x, y))
+      prove changes_by_all(both.lines, original, x, y) == by_a + by_b
+      prove act_alike(dose_at(first, x, y), by_a) and act_alike(dose_at(second, x, y), by_b)
+      tone_comes_last([], first, x, y)
+      tone_comes_last([], second, x, y)
+      tone_comes_last([], joined, x, y)
+      prove every pixel: Pixel {
+        color_after(by_a + by_b, pixel) == corrected(joined, pixel, x, y)
+          and mixes_fed(by_a + by_b, pixel) == []
+      } by {
+        runs_follow_on(by_a, by_b, pixel)
+      }
+    }
+  }
+}
+
+proof fn sources_are_kept(new: [Step], steps: [Step], step: Step, picture: Dimensions) {
+  require takes_in(new, steps, step)
+  claim every original: List<Step> {
+    if comes_from(steps, original, picture) and does_its_lines(step, original, picture) {
+      comes_from(new, original, picture)
+    }
+  } by {
+    prove every at in 0..steps.size {
+      if joins_at(new, steps, step, at) { does_its_lines(new[at], original, picture) }
+    } by {
+      joined_step_does_its_lines(new[at], steps[at], step, original, picture)
+    }
+  }
+}
