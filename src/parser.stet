@@ -4,7 +4,7 @@ import ./color {
 }
 import ./geometry { Dimensions, Orientation, Rect, View, max_side }
 import ./masks { Mask, Outline, Shape, max_feather }
-import ./recipes { Action, Correction, Recipe, Step }
+import ./recipes { Action, Correction, Recipe, Step, is_numbered }
 
 // The recipe is wrong, whatever scan it's used on.
 pub data Mistake { line: Int, message: Text }
@@ -16,12 +16,24 @@ pub data Misfit { line: Int, message: Text }
 type Line { number: Int, words: List<Text>, at: Size = 0 }
   claim @words.size > 0 and every word in @words { word.size > 0 }
 
+// Says that the lines are in order, and all further down than the one numbered `above`.
+spec fn go_down_from(above: Int, lines: [Line]) -> Bool {
+  every later in 0..lines.size {
+    above < lines[later].number and every at in 0..later { lines[at].number < lines[later].number }
+  }
+}
+
 // Leaves out comments and blank lines. A lone CR ends a line too, or a comment would run on past it
 // and swallow the steps below.
 fn lines_of(text: Str) -> Deque<Line> {
+  claim go_down_from(0, result.items())
+
   var lines = Deque<Line>()
   plain = text.trim_prefix("\u{feff}").replace("\r\n", "\n").replace("\r", "\n")
   for index, line in plain.lines() {
+    invariant go_down_from(0, lines.items())
+      and every done in lines.items() { done.number <= index }
+
     words = line.cut('#').0.words().map(word => Text(word))
     if not words.is_empty() { lines.push_back(Line { number: index + 1, words }) }
   }
@@ -155,12 +167,20 @@ fn parse_run(word: Str) -> List<u8>? {
 
 // Reads the table that's named next, from this line and as many of the following ones as it needs.
 fn read_table(edit lines: Deque<Line>, take heading: Line, edit catalog: Catalog) {
+  claim every above: Int {
+    if go_down_from(above, (old lines).items()) { go_down_from(above, lines.items()) }
+  }
+
   name = heading.next("a name that no other table has", word => {
     if catalog.has(word) or word == "inside" or word == "outside" { none } else { Text(word) }
   })
 
   var line = heading, levels = List<u8>(), first_line = line.number
   loop {
+    invariant every above: Int {
+      if go_down_from(above, (old lines).items()) { go_down_from(above, lines.items()) }
+    }
+
     while line.peek() is not none {
       levels.append(line.next("a level from 0 to 255, or a run such as 7*3 or 7..9", parse_run))
     }
@@ -183,8 +203,13 @@ fn read_table(edit lines: Deque<Line>, take heading: Line, edit catalog: Catalog
 
 // Sets the tables apart from the steps, since a step may name a table that's defined below it.
 fn split_tables(take lines: Deque<Line>) -> (List<Line>, Catalog) {
+  proved require go_down_from(0, lines.items())
+  claim if succeeds { go_down_from(0, result.0) }
+
   var steps = List<Line>(), catalog = Catalog()
   while lines.pop_front() is some(next) {
+    invariant go_down_from(0, steps) and go_down_from(steps.last()?.number else 0, lines.items())
+
     var line = next
     if line.accept("table") { read_table(edit lines, line, edit catalog) } else { steps.push(line) }
   }
@@ -292,6 +317,13 @@ fn Draft.read_step(edit self, edit line: Line, catalog: Catalog) {
     (old @misfit) is none and @recipe.scan_size == old @recipe.scan_size
   }
 
+  claim line.number == old line.number
+  claim @recipe.steps == old @recipe.steps
+    or @recipe.steps == []
+    or (@recipe.steps.last() is some(step)
+      and step.lines == [line.number]
+      and @recipe.steps == old @recipe.steps + [step])
+
   action = line.action(@recipe.final_size, catalog)
   line.finish()
   if action is :remap(view) and not view.crop.fits(@recipe.final_size) {
@@ -311,12 +343,16 @@ fn Draft.read_step(edit self, edit line: Line, catalog: Catalog) {
 // Reads to the end before it blames the scan, so that a misfit can't hide a mistake.
 pub fn parse(text: Str, scan_size: Dimensions) -> Recipe {
   claim never panics
-  claim if succeeds { result.scan_size == scan_size }
+  claim if succeeds { result.scan_size == scan_size and is_numbered(result.steps) }
 
   var (lines, catalog) = split_tables(lines_of(text))
   var draft = Draft { recipe: Recipe(scan_size) }
-  for edit line in lines {
+  for at, edit line in lines {
     invariant draft.misfit is not none or draft.recipe.scan_size == scan_size
+    invariant go_down_from(0, lines) and is_numbered(draft.recipe.steps)
+    invariant every step in draft.recipe.steps, later in at..lines.size {
+      step.lines[0] < lines[later].number
+    }
 
     if line.accept("size") {
       draft.read_size(edit line)
