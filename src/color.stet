@@ -332,12 +332,6 @@ pub fn Change.commutes_with(self, other: Change) -> Bool {
   claim result == commute(self, other)
 
   for level in 0..256 {
-    invariant every tried: u8 {
-      if tried < level {
-        @apply(other.apply(gray(tried))) == other.apply(@apply(gray(tried)))
-      }
-    }
-
     pixel = gray(u8(level))
     if @apply(other.apply(pixel)) != other.apply(@apply(pixel)) { return false }
   }

@@ -308,7 +308,6 @@ pub fn Shape.fades_in(self, area: Area) -> Bool {
     nearer_is_deeper(self, x, y, column, row)
   }
 
-  prove is_in(area, x, y)
   @feather > 0 and not @has(@feather, x, y)
 }
 
@@ -392,6 +391,7 @@ pub fn Shape.meets(self, other: Shape, area: Area) -> Bool {
       }
     }
 
+    // The search never leaves the area.
     invariant area.left <= left_to_search.left and left_to_search.right() <= area.right()
     invariant area.top <= left_to_search.top and left_to_search.bottom() <= area.bottom()
     decreases left_to_search.width + left_to_search.height

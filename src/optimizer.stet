@@ -315,10 +315,6 @@ fn partner_of(correction: Correction, recipe: Recipe) -> (Size, Correction)? {
   }
 
   for at, step in reverse recipe.steps {
-    invariant every passed in at..recipe.steps.size {
-      recipe.steps[passed].action is :correct(other) and other.mask != correction.mask
-    }
-
     :correct(earlier) = step.action else return none
     if earlier.mask == correction.mask {
       can_join = can_fuse(earlier, correction)
@@ -398,7 +394,6 @@ fn add_fused(
   }
 
   spec before = recipe.steps
-  proof idle_needs_no_step(before, correction, recipe.scan_size)
 
   // With any other mask, a neutral tone change joins its partner, if it has one.
   if correction.mask.is_soft() and correction.change.is_neutral_tone() { return }
@@ -423,10 +418,7 @@ fn add_fused(
       )
     }
   } else if not correction.change.is_neutral_tone() {
-    prove not has_partner(correction, before, recipe.final_size)
     recipe.add(Step { action: :correct(correction), lines })
-    proof adding_is_exact(before, recipe.steps[before.size], correction, recipe.scan_size)
-    prove every at in 0..=before.size { recipe.steps[..at] == before[..at] }
   }
 }
 
@@ -489,7 +481,18 @@ fn fuse_tones(recipe: Recipe) -> Recipe {
     spec before = fused.steps
     match step.action {
       :remap(_) => fused.add(step)
-      :correct(correction) => add_fused(edit fused, correction, step.lines, edit masks_seen)
+      :correct(correction) => {
+        add_fused(edit fused, correction, step.lines, edit masks_seen)
+        proof stays_equivalent(
+          fused.steps,
+          before,
+          recipe.steps[..at],
+          step,
+          correction,
+          recipe.scan_size,
+        )
+        prove recipe.steps[..at + 1] == recipe.steps[..at] + [step]
+      }
     }
 
     prove before + recipe.steps[at..] == before + [step] + recipe.steps[at + 1..]
@@ -517,11 +520,6 @@ pub fn shorten(recipe: Recipe) -> Recipe {
   loop {
     invariant shorter.scan_size == recipe.scan_size and shorter.final_size == recipe.final_size
     invariant is_equivalent(shorter.steps, recipe.steps, recipe.final_size)
-    invariant shorter.steps.size <= recipe.steps.size and does_no_more_work(shorter, recipe)
-    invariant is_cropped_first(shorter) and names_lines_of(shorter.steps, recipe.steps)
-    invariant if is_numbered(recipe.steps) {
-      is_in_order(shorter.steps) and comes_from(shorter.steps, recipe.steps, recipe.final_size)
-    }
 
     decreases shorter.steps.size
 

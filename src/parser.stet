@@ -177,10 +177,6 @@ fn read_table(edit lines: Deque<Line>, take heading: Line, edit catalog: Catalog
 
   var line = heading, levels = List<u8>(), first_line = line.number
   loop {
-    invariant every above: Int {
-      if go_down_from(above, (old lines).items()) { go_down_from(above, lines.items()) }
-    }
-
     while line.peek() is not none {
       levels.append(line.next("a level from 0 to 255, or a run such as 7*3 or 7..9", parse_run))
     }

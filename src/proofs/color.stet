@@ -88,6 +88,7 @@ pub proof fn either_order_will_do(
   prove every channel: Channel {
     level_of(a.apply_at(at_a, after_b), channel) == level_of(b.apply_at(at_b, after_a), channel)
   } by {
+    // Only one of them moves this channel, and it finds the same level there in either order.
     if is_altered_by(a, channel) {
       channel_stands_alone(a, after_b, pixel, channel)
       blends_alike(a, after_b, a, pixel, at_a, channel)

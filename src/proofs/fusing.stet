@@ -26,17 +26,6 @@ proof fn fusing_is_exact(first: Correction, second: Correction, both: Change) {
   }
 }
 
-proof fn adding_is_exact(steps: [Step], step: Step, correction: Correction, scan_size: Dimensions) {
-  require step.action == :correct(correction)
-  claim stands_for(steps + [step], steps, correction, scan_size)
-}
-
-proof fn idle_needs_no_step(steps: [Step], correction: Correction, scan_size: Dimensions) {
-  claim if is_idle(correction.change) { stands_for(steps, steps, correction, scan_size) }
-
-  color.idle_at_any_strength(correction.change)
-}
-
 spec fn corrected(correction: Correction, pixel: Pixel, x: Int, y: Int) -> Pixel {
   correction.change.apply_at(strength_at(correction.mask, x, y), pixel)
 }
@@ -75,7 +64,6 @@ proof fn passing_is_exact(
         and other_strength is not :zero
         and correction.mask is :inside(spot)
         and other.mask is :inside(other_spot) {
-      prove is_in(spot.frame, x, y) and is_in(other_spot.frame, x, y)
       prove spot.frame.overlap(other_spot.frame)?.clipped(picture) is some(area)
         and is_in(area, x, y)
         and share_a_pixel(spot, other_spot, area)
@@ -133,7 +121,6 @@ proof fn passed_steps_go_back(
     passed_steps_go_back(new, steps, earlier, correction, scan_size)
     corrections_keep_size(steps, earlier, scan_size)
     one_step_goes_back(new + earlier, steps + earlier, last, correction, scan_size)
-    prove new + passed == new + earlier + [last] and steps + passed == steps + earlier + [last]
   }
 }
 
@@ -144,7 +131,6 @@ proof fn corrections_keep_size(steps: [Step], more: [Step], scan_size: Dimension
 
   if more.last() is some(last) {
     corrections_keep_size(steps, more[..more.size - 1], scan_size)
-    prove steps + more == steps + more[..more.size - 1] + [last]
   }
 }
 
@@ -204,8 +190,6 @@ proof fn joining_is_exact(
   claim stands_for(steps.with_item_at(at, new), steps, second, scan_size)
 
   (front, passed) = (steps[..at], steps[at + 1..])
-  prove steps == front + [steps[at]] + passed
-  prove steps.with_item_at(at, new) == front + [new] + passed
   corrections_keep_size(front + [steps[at]], passed, scan_size)
   neighbors_join(front, steps[at], first, second, both, scan_size)
   passed_steps_go_back(front + [new], front + [steps[at]], passed, second, scan_size)
@@ -224,8 +208,23 @@ proof fn canceling_is_exact(
   claim stands_for(steps.without(at), steps, second, scan_size)
 
   (front, passed) = (steps[..at], steps[at + 1..])
-  prove steps == front + [steps[at]] + passed and steps.without(at) == front + passed
   corrections_keep_size(front + [steps[at]], passed, scan_size)
   neighbors_join(front, steps[at], first, second, both, scan_size)
   passed_steps_go_back(front, front + [steps[at]], passed, second, scan_size)
+}
+
+proof fn stays_equivalent(
+  new: [Step],
+  fused: [Step],
+  original: [Step],
+  step: Step,
+  correction: Correction,
+  scan_size: Dimensions,
+) {
+  picture = size_after(scan_size, fused)
+
+  require is_equivalent(fused, original, picture), stands_for(new, fused, correction, scan_size)
+  require step.action == :correct(correction)
+
+  claim is_equivalent(new, original + [step], picture)
 }

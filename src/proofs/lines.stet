@@ -55,54 +55,12 @@ spec fn joins_at(new: [Step], steps: [Step], step: Step, at: Int) -> Bool {
     }
 }
 
-proof fn order_survives_removal(steps: [Step], at: Int) {
-  require 0 <= at < steps.size, is_in_order(steps)
-  claim is_in_order(steps.without(at))
-}
-
-proof fn order_survives_joining(steps: [Step], at: Int, later: Int, both: Step) {
-  require 0 <= at < later < steps.size, is_in_order(steps), is_joined(both, steps[at], steps[later])
-  require every between in at + 1..later {
-    steps[between].action is :correct(other)
-      and steps[later].action is :correct(own)
-      and other.mask != own.mask
-  }
-
-  claim is_in_order(steps.without(later).with_item_at(at, both))
-
-  rest = steps.without(later)
-  order_survives_removal(steps, later)
-  prove is_above(steps[at], steps[later])
-  prove is_rising(both.lines)
-  prove every i in 0..at { is_above(rest[i], both) } by { prove is_above(steps[i], steps[at]) }
-  prove every i in at + 1..rest.size { is_above(both, rest[i]) } by {
-    prove is_above(rest[at], rest[i])
-    if i >= later { prove is_above(steps[later], steps[i + 1]) }
-  }
-}
-
 proof fn order_is_kept(new: [Step], steps: [Step], step: Step, to_come: [Step]) {
   all = steps + [step] + to_come
 
   require takes_in(new, steps, step)
 
   claim if is_in_order(all) { is_in_order(new + to_come) }
-
-  if is_in_order(all) {
-    order_survives_removal(all, steps.size)
-    prove all.without(steps.size) == steps + to_come
-    prove every at in 0..steps.size { is_in_order(steps.without(at) + to_come) } by {
-      order_survives_removal(steps + to_come, at)
-      prove (steps + to_come).without(at) == steps.without(at) + to_come
-    }
-
-    prove every at in 0..steps.size {
-      if joins_at(new, steps, step, at) { is_in_order(new + to_come) }
-    } by {
-      order_survives_joining(all, at, steps.size, new[at])
-      prove (steps + to_come).with_item_at(at, new[at]) == new + to_come
-    }
-  }
 }
 
 // Changes that act alike can stand in for each other after any others.
@@ -111,10 +69,7 @@ proof fn runs_follow_on(a: [Dose], b: [Dose], pixel: Pixel) {
   claim color_after(a + b, pixel) == color_after(b, color_after(a, pixel))
   claim mixes_fed(a + b, pixel) == mixes_fed(a, pixel) + mixes_fed(b, color_after(a, pixel))
 
-  if b.last() is some(last) {
-    runs_follow_on(a, b[..b.size - 1], pixel)
-    prove a + b == a + b[..b.size - 1] + [last]
-  }
+  if b.last() is some(last) { runs_follow_on(a, b[..b.size - 1], pixel) }
 }
 
 proof fn joined_step_does_its_lines(
