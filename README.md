@@ -2,6 +2,7 @@
 
 Shortens a photo repair recipe without changing a pixel. All the crops, turns and flips become one
 step that goes first, the masks move with them, and neighboring tone changes become lookup tables.
+So do a spot's repairs, even if you work in passes.
 
 Build it with `stet release -o out/fuse`. Then:
 
@@ -79,6 +80,29 @@ N is a whole number from 0 to 1,000,000, and 0 is a hard edge. The fade lies *wi
 - **Work.** `compare` counts a pixel as toned or mixed if its strength is above 0. It counts mask
   tests as for a hard mask, though a soft one takes longer.
 
+## When a spot's repairs fuse
+A *spot repair* is a tone change that has an `inside` mask on the kept picture, hard or soft. Two are
+on the same spot if their shape and feather are the same there. These four steps become two lookups,
+one for lines 1 and 3, and then one for lines 2 and 4:
+
+    brightness 20 inside ellipse 10 10 8 8
+    brightness 15 inside ellipse 40 25 6 6
+    gain 1.1 on red inside ellipse 10 10 8 8
+    gain 0.9 on blue inside ellipse 40 25 6 6
+
+- Going down the recipe, a repair looks back past other spots' repairs to the latest one on its own
+  spot, and joins it as a neighbor would. So soft ones join only if no channel is changed by both.
+  One that can't join stays where it is, and looks no further back.
+- The lookup stands where the earlier step stood, and names all its lines. Repairs that together
+  leave every level alone are left out, and listed as having no effect.
+- A mix, a tone change of the whole picture or one with an `outside` mask keeps two repairs apart.
+  Geometry doesn't, and nor do steps that were left out.
+- **Where spots overlap, their order can matter,** and no pixel may change. So a repair only goes
+  back past one that shares a kept pixel with it if no channel is changed by both, or if neither
+  fades where their frames overlap and both orders give the same levels, as `brightness 10` and
+  `brightness 20` do. If later fusing clears its way, it joins then. To be sure that overlapping
+  spots fuse, finish one before you start the next.
+
 ## What's proved
 For every recipe and scan, once they've been read, and whenever the run finishes:
 - The shorter recipe makes exactly the same pixels as the original.
@@ -92,7 +116,8 @@ For every recipe and scan, once they've been read, and whenever the run finishes
   mask on more, and those four counts are exact for each scan. That's work, and not time.
 - It has one crop, turn or flip at most, which goes first. No two tone changes in a row have the
   same mask, unless it's soft and there's a channel that both change, and none leaves every level
-  alone. Masks that are written differently count as different, even if they cover the same pixels.
+  alone. No spot repair is left that could join an earlier one by the rules above. Masks that are
+  written differently count as different, even if they cover the same pixels.
   Each correction's strength is above 0 on a kept pixel, and it only has a mask if it's below 1 on one.
 - Every tone change but `gamma`, and every mix, follows its formula above, with its rounding and
   clipping, and `on` leaves the other channels alone. So a curve meets its points, weights that add
@@ -100,7 +125,9 @@ For every recipe and scan, once they've been read, and whenever the run finishes
   a lighter level below a darker one.
 - The shorter steps name no line that the original doesn't have, and none twice. The geometry step
   names exactly the lines of the geometry, and the lines that are left out are those that no step
-  names. That a correction names the *right* lines is only tested.
+  names.
+- Each correction does to each kept pixel just what the lines that it names did, one after another.
+  It names them in rising order, and the corrections keep the order of their first lines.
 
 It's also proved that nothing can crash the reading of a recipe or a scan, or the shortening, as
 long as memory lasts. Applying a recipe always finishes too, unless a count of work reaches 2^63,
@@ -115,11 +142,15 @@ its command line, and write none.
 **Only tested:**
 - `gamma`, for each level on both sides of every gamma at which its answer changes.
 - What a recipe's text and a picture's bytes mean, which ones are refused, and the exit codes.
-- That each step does what the lines that it names did, that the lines with "no effect" can be
-  deleted, and that a tone change with no neighbor keeps its kind and its numbers.
-- That soft tone changes are joined from the top down, and printed with their feather and whole frame.
+- That a line with no effect is named by just the step that it joined, if any, that the lines that
+  are listed as having "no effect" can be deleted, and that a tone change that joins no other keeps
+  its kind and its numbers.
+- That tone changes are joined from the top down, and no more of them than the rules above allow.
+- That soft masks are printed with their feather and whole frame.
+- That 2,000 spots in two passes shorten within 2 seconds.
 - The printed notes and tables, with their sums, percentages and album totals.
 - That an album doesn't hold on to the pixels or the recipes of the scans that it has finished.
 
-test/model.py runs the built program on some 1,100 recipes, with values at the limits. It compares the
-pixels, the work and the notes with test/reference.py, which reads both recipes for itself.
+test/model.py runs the built program on some 1,300 recipes, with values at the limits. It compares the
+pixels, the work, the notes and which lines fuse with test/reference.py, which reads both recipes for
+itself.
