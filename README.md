@@ -104,50 +104,59 @@ one for lines 1 and 3, and then one for lines 2 and 4:
   spots fuse, finish one before you start the next.
 
 ## What's proved
-For every recipe and scan, once they've been read, and whenever the run finishes:
+These hold for every recipe and scan, once they've been read.
+
+**Your pixels**
 - The shorter recipe makes exactly the same pixels as the original.
-- After the geometry is combined and moved, each kept pixel comes from the same place in the scan,
-  and gets the same corrections, at the same strengths and in the same order.
-- Strengths and soft pixels follow their formulas above. A soft correction never takes a level outside
-  the span from OLD to NEW, and gives OLD at strength 0 and NEW at strength 1.
+- Moving the crops, turns and flips to the front leaves each mask on the same part of the photograph,
+  at the same strengths. Fusing may then reorder spot repairs, but only where no pixel changes.
 - No tone change crosses a mix: each kept pixel goes through the same mixes, which are fed the same
   colors.
-- The shorter recipe never has more steps. It never moves, tones or mixes more pixels, or tests a
-  mask on more, and those four counts are exact for each scan. That's work, and not time.
-- It has one crop, turn or flip at most, which goes first. No two tone changes in a row have the
-  same mask, unless it's soft and there's a channel that both change, and none leaves every level
-  alone. No spot repair is left that could join an earlier one by the rules above. Masks that are
-  written differently count as different, even if they cover the same pixels.
-  Each correction's strength is above 0 on a kept pixel, and it only has a mask if it's below 1 on one.
 - Every tone change but `gamma`, and every mix, follows its formula above, with its rounding and
   clipping, and `on` leaves the other channels alone. So a curve meets its points, weights that add
   up to 1 keep grays gray, and `brightness`, `levels` and a positive `gain` or `contrast` never take
   a lighter level below a darker one.
-- The shorter steps name no line that the original doesn't have, and none twice. The geometry step
-  names exactly the lines of the geometry, and the lines that are left out are those that no step
-  names.
+- Soft edges follow their formulas above. A soft correction keeps each level between OLD and NEW, and
+  gives OLD at strength 0 and NEW at strength 1.
+
+**The shorter recipe**
+- It never has more steps. It never moves, tones or mixes more pixels, or tests a mask on more, and
+  those four counts are exact for each scan. That's work, and not time.
+- Its crops, turns and flips are one step at most, which goes first.
+- Nothing is left to fuse. No two tone changes in a row have the same mask, unless it's soft and both
+  change the same channel, and no spot repair could still join an earlier one by the rules above.
+  Two masks are only the same if they're printed alike: covering the same pixels isn't enough.
+- Each correction reaches at least one kept pixel, and has no mask if it's at full strength on them
+  all. Each tone change moves at least one of the 256 levels.
+
+**The lines that its steps name**
+- Only the original's steps are named, and none twice. The lines that are left out are the rest.
+- The geometry step, if there is one, names all the crops, turns and flips, and nothing else.
 - Each correction does to each kept pixel just what the lines that it names did, one after another.
   It names them in rising order, and the corrections keep the order of their first lines.
 
-It's also proved that nothing can crash the reading of a recipe or a scan, or the shortening, as
-long as memory lasts. Applying a recipe always finishes too, unless a count of work reaches 2^63,
-which would take centuries. The proofs stop at the steps and the pixels: they don't say that text or
-a file is read or written rightly, that printing can't crash, or that the commands put the parts
-together rightly.
+**Crashes.** As long as memory lasts, no recipe's text or scan's bytes can crash the code that reads
+them. Shortening a recipe and applying it always finish without a crash, unless a count of work
+reaches 2^63, which would take centuries. Nothing is proved about how long they take.
 
-**Checked on every run:** the printed recipe reads back as the steps that were printed, and `compare`
+The proofs stop at the steps and the pixels. They don't say that text or a file is read or written
+rightly, that printing can't crash, or that the commands put the parts together rightly.
+
+**Checked as it runs:** each recipe that's printed must read back as the same steps, and `compare`
 checks the two results pixel by pixel. The limits in package.stet let the program read the files on
 its command line, and write none.
 
 **Only tested:**
 - `gamma`, for each level on both sides of every gamma at which its answer changes.
-- What a recipe's text and a picture's bytes mean, which ones are refused, and the exit codes.
-- That a line with no effect is named by just the step that it joined, if any, that the lines that
-  are listed as having "no effect" can be deleted, and that a tone change that joins no other keeps
-  its kind and its numbers.
+- What a recipe's text and a picture's bytes mean, including the weights of `grayscale` and each
+  step's line number. Which recipes and scans are refused, and the exit codes.
+- That the lines that are listed as having "no effect" can be deleted, and which step, if any, names
+  a line that changes nothing.
 - That tone changes are joined from the top down, and no more of them than the rules above allow.
+  One that joins no other keeps its kind and its numbers.
 - That soft masks are printed with their feather and whole frame.
-- That 2,000 spots in two passes shorten within 2 seconds.
+- That 2,000 spots in two passes shorten within 2 seconds, if no two share a pixel. Spots that
+  overlap can take over a minute, as REVIEWS.md shows.
 - The printed notes and tables, with their sums, percentages and album totals.
 - That an album doesn't hold on to the pixels or the recipes of the scans that it has finished.
 
