@@ -365,6 +365,24 @@ test "a wrong feather is refused with its line" with scenarios {
   })
 }
 
+test "a comment that could hide a step is refused with its line" with scenarios {
+  with_tool(() => {
+    expect shortened("invert\n# lighten\u{2028}brightness 20\n") == refusal(
+      "soft.recipe:2: the comment holds a line separator (U+2028), which could hide a step"
+    )
+    expect applied("gain 2\r\n\r\ninvert # a negative\u{c}brightness 20\r\n", "P2 2 1 255 10 205\n")
+      == refusal("soft.recipe:3: the comment holds a form feed (U+000C), which could hide a step")
+  })
+}
+
+test "other comments, and a form feed outside one, are passed over" with scenarios {
+  with_tool(() => {
+    steps = "# Åland, 1952 – faded…\n\u{c}\nbrightness 20 #\tlighten\n"
+    expect applied(steps, "P2 2 1 255 10 205\n")
+      == printing(["P3\n2 1\n255", "30 30 30  225 225 225"])
+  })
+}
+
 test "a wrong recipe or scan is refused with a reason" with scenarios {
   with_tool(() => {
     write_file("typo", "invert\nturn up")
