@@ -20,6 +20,42 @@ test "a comment ends at an old Mac's line ending too" {
   expect recipe.steps.map(step => step.lines) == [[2], [4]]
 }
 
+// What a comment may be made of. Some editors start a new line at those that break. The others are
+// near misses, by their code or by their last byte.
+table Remark      | text: Str  | breaks: Bool {
+  step            | "invert"   | false
+  hash            | "#"        | false
+  tab             | "\t"       | false
+  file_separator  | "\u{1c}"   | false
+  a_with_ring     | "\u{c5}"   | false
+  hyphenation_dot | "\u{2027}" | false
+  rupee           | "\u{20a8}" | false
+  vertical_tab    | "\u{b}"    | true
+  form_feed       | "\u{c}"    | true
+  next_line       | "\u{85}"   | true
+  line            | "\u{2028}" | true
+  paragraph       | "\u{2029}" | true
+}
+
+type Remarks = List<Remark> where it.size <= 4
+
+test "on any kind of line, a comment is refused if it may be shown as two, or else ignored" (
+  remarks: Remarks,
+) {
+  plain: List<Text> = ["", "size 8 6", "table t 0..9", "10..255", "\u{c}", "lookup\u{c}t"]
+  for ending in ["\n", "\r\n", "\r"] {
+    for at in 0..plain.size {
+      var lines = copy plain
+      lines[at].add("#" + remarks.map(remark => remark.text).join(""))
+      if remarks.any(remark => remark.breaks) {
+        expect mistake_in(lines.join(ending)).starts_with("{at + 1}: the comment holds ")
+      } else {
+        expect parse(lines.join(ending), size) == parse(plain.join(ending), size)
+      }
+    }
+  }
+}
+
 test "geometry is measured on the picture that the steps above have left" {
   expect actions("turn right\ncrop 1 2 5 6 then flip diagonal\nflip vertical") == [
     :remap(View { crop: size.rect(), orientation: :turn_right }),
