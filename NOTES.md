@@ -1,13 +1,9 @@
 # Notes
 
 ## Open questions about the spec
-- **What if another spot's repair overlaps?** The ticket on passes lets a repair go back past "any"
-  other spot's, but where two overlap, that can change pixels, and rule 1 comes first. So a repair
-  stays where it is if one in between shares a kept pixel with it, unless their order can't matter:
-  no channel is changed by both, or neither fades where their frames overlap and both orders give
-  the same levels. Each repair in between is judged by itself, on all 256 levels. That keeps apart a
-  few that would happen to be safe, such as two faint fades on one channel. Finding those would take
-  trying every pixel of the overlap. Is that close enough?
+- **Should a comment that isn't UTF-8 be accepted?** The ticket on five faults says that other
+  comments, "in any encoding", are read as today. But a recipe that isn't UTF-8, such as one with a
+  Latin-1 `é` in a comment, has always been refused with "it isn't UTF-8 text". It still is.
 
 ## Rules that must always hold
 1. The shorter recipe gives me exactly the pixels that my own does, with each step's rounding and
@@ -39,6 +35,8 @@
   feather, and joins that as a neighbor would. If it can't, it stays put and looks no further.
   A mix, a tone change of the whole picture or one with an `outside` mask keeps two repairs apart.
   Nothing else is reordered.
+- Each overlapping repair that one would pass is judged by itself, on all 256 levels, by README.md's
+  rule. That keeps apart a few that would happen to be safe, such as two faint fades on one channel.
 - A fused lookup stands where its first step stood, and names its lines in rising order.
 - Repairs that an overlap kept apart still join if later fusing clears their way.
 - 2,000 spots, repaired in two passes, shorten within a couple of seconds.
@@ -54,7 +52,8 @@
 - Tone changes that together leave every level alone are left out, and so is geometry that cancels.
   That geometry is listed apart from what has no effect, since deleting it could move a mask.
 - The corrections that are listed as having no effect can be deleted from the original, all together.
-- A recipe's lines end with LF, CR LF or CR. A form feed or U+2028 doesn't end a comment.
+- A recipe's lines end with LF, CR LF or CR. A comment that could hide a step is reported before
+  any other mistake, since what it hides may be their cause.
 - A crop has to fit inside the picture. It's never trimmed to fit.
 - Work counts a pixel once for each step that moves, tones or mixes it, and once for each mask that's
   tested on it, whatever its feather. It's toned or mixed if its strength is above 0. An `inside`

@@ -58,6 +58,8 @@ have an exponent, so `1.5e1` is 15.
 - `table NAME` and 256 levels, on one line or several, defines a table. `7*3` is 7 7 7, and `7..9`
   is 7 8 9.
 - `size WIDTH HEIGHT` refuses a picture that's any other size at that step.
+- A comment that holds a form feed, a vertical tab, U+0085, U+2028 or U+2029 is a mistake, and the
+  recipe is refused. Some editors start a new line there, so the rest would look like a step.
 
 ## Soft edges
 A hard mask can leave a seam. With `feather N`, its correction fades over about N pixels:

@@ -23,10 +23,25 @@ spec fn go_down_from(above: Int, lines: [Line]) -> Bool {
   }
 }
 
+// Some editors start a new line at these, and would show the rest of a comment as a step.
+table HiddenBreak | text: Str  | title: Str {
+  vertical_tab    | "\u{b}"    | "a vertical tab (U+000B)"
+  form_feed       | "\u{c}"    | "a form feed (U+000C)"
+  next_line       | "\u{85}"   | "a next-line mark (U+0085)"
+  line            | "\u{2028}" | "a line separator (U+2028)"
+  paragraph       | "\u{2029}" | "a paragraph separator (U+2029)"
+}
+
+fn check_comment(comment: Str, line: Int) {
+  if HiddenBreak.all.first_where(each => comment.contains(each.text)) is some(found) {
+    fail Mistake { line, message: "the comment holds {found.title}, which could hide a step" }
+  }
+}
+
 // Leaves out comments and blank lines. A lone CR ends a line too, or a comment would run on past it
 // and swallow the steps below.
 fn lines_of(text: Str) -> Deque<Line> {
-  claim go_down_from(0, result.items())
+  claim if succeeds { go_down_from(0, result.items()) }
 
   var lines = Deque<Line>()
   plain = text.trim_prefix("\u{feff}").replace("\r\n", "\n").replace("\r", "\n")
@@ -34,7 +49,9 @@ fn lines_of(text: Str) -> Deque<Line> {
     invariant go_down_from(0, lines.items())
       and every done in lines.items() { done.number <= index }
 
-    words = line.cut('#').0.words().map(word => Text(word))
+    (content, rest) = line.cut('#')
+    if rest is some(comment) { check_comment(comment, index + 1) }
+    words = content.words().map(word => Text(word))
     if not words.is_empty() { lines.push_back(Line { number: index + 1, words }) }
   }
 
