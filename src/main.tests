@@ -211,6 +211,20 @@ test "a stain's soft red and blue corrections become one lookup" with scenarios 
   })
 }
 
+test "a lone tone change keeps its pixels, its kind and its numbers" with scenarios {
+  steps = "gamma 1.2\ngamma 2 on blue inside rect 1 0 2 1 feather 1\n"
+  with_tool(() => {
+    expect applied(steps, "P3 3 1 255 0 64 128 10 200 30 255 1 100\n")
+      == printing(["P3\n3 1\n255", "0 81 144  17 208 74  255 3 145"])
+    expect run_command("shorten soft.recipe 3 1") == printing([
+      "# Shortened from 2 steps to 2.",
+      "size 3 1",
+      "gamma 1.2                                               # line 1",
+      "gamma 2 on blue inside rect 1 0 2 1 feather 1           # line 2",
+    ])
+  })
+}
+
 fn spots_shortened(steps: Str) -> CommandResult {
   write_file("spots.recipe", steps)
   run_command("shorten spots.recipe 12 8")

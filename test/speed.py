@@ -1,0 +1,40 @@
+#!/usr/bin/env python3
+"""Times the built program, $PROGRAM. It counts processor time, which a busy machine changes less."""
+import os
+import random
+import resource
+import subprocess
+
+rng = random.Random(1)
+
+
+def timed(command, lines, *arguments):
+    """Runs a command on a recipe, and returns the seconds that it took and what it printed."""
+    with open("recipe", "w") as file:
+        file.write("\n".join(lines))
+    start = resource.getrusage(resource.RUSAGE_CHILDREN).ru_utime
+    words = [os.environ["PROGRAM"], command, "recipe", *map(str, arguments)]
+    output = subprocess.check_output(words, timeout=30)
+    return resource.getrusage(resource.RUSAGE_CHILDREN).ru_utime - start, output
+
+
+def save_scan(name, width, height):
+    with open(name, "wb") as file:
+        file.write(f"P6 {width} {height} 255\n".encode() + rng.randbytes(3 * width * height))
+
+
+def check_as_quick_as_lookup(tone, mask, scan):
+    """Each gets its best of three runs."""
+    lone, lookup = (
+        min(timed("apply", [f"{change} {mask}", "table t 255..0"], scan)[0] for _ in range(3))
+        for change in (tone, "lookup t")
+    )
+    assert lone < 1.5 * lookup + 0.03, f"{tone[:40]} {mask}: {lone:.2f} s against {lookup:.2f} s"
+
+
+def check_lone_tones():
+    save_scan("large", 6000, 4000)
+    check_as_quick_as_lookup("gamma 1.2", "", "large")
+
+
+check_lone_tones()
