@@ -36,5 +36,14 @@ def check_lone_tones():
     save_scan("large", 6000, 4000)
     check_as_quick_as_lookup("gamma 1.2", "", "large")
 
+    save_scan("scan", 2000, 1500)
+    tones = ["brightness 9", "gain 1.1", "contrast 1.1", "gamma 0.8", "levels 9 240", "invert"]
+    tones.append("curve " + " ".join(f"{v}:{v * 97 % 256}" for v in range(256)))
+    masks = ["", "inside ellipse 50 50 1900 1400", "outside rect 500 500 900 600 feather 40"]
+    for tone in tones:
+        for mask in masks:
+            only = rng.choice(["", "", " on red", " on green", " on blue"])
+            check_as_quick_as_lookup(tone + only, mask, "scan")
+
 
 check_lone_tones()
