@@ -48,7 +48,8 @@
   `gain 1` are one lookup that names both lines. That goes for one that has lost its soft mask too.
   One that keeps its soft mask is left out, and listed as having no effect.
 - A tone change that joins no other keeps its kind and its numbers, though tables are renamed.
-  Mixes are never combined, since each one rounds and clips.
+  On a large scan, it's applied about as quickly as a lookup with the same mask.
+- Mixes are never combined, since each one rounds and clips.
 - Tone changes that together leave every level alone are left out, and so is geometry that cancels.
   That geometry is listed apart from what has no effect, since deleting it could move a mask.
 - The corrections that are listed as having no effect can be deleted from the original, all together.

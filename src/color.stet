@@ -236,6 +236,33 @@ pub fn Change.is_tone(self) -> Bool { self is not :mix(_) }
 
 pub fn gray(level: u8) -> Pixel { Pixel { red: level, green: level, blue: level } }
 
+const unchanged: Table = table_of(level => level)
+
+inline fn table_of(answer: fn(u8) -> u8) -> Table {
+  var table: Table = [0; 256]
+  for level in 0..256 { table[level] = answer(u8(level)) }
+  table
+}
+
+// The tables that do what a tone change does.
+pub fn Change.tables(self) -> Tables {
+  require @is_tone()
+  claim every pixel: Pixel { Change.lookup(result).apply(pixel) == @apply(pixel) }
+
+  match self {
+    :tone(tone, only) => {
+      table = table_of(level => tone.apply(level))
+      Tables {
+        red: if only is none | some(:red) { table } else { unchanged },
+        green: if only is none | some(:green) { table } else { unchanged },
+        blue: if only is none | some(:blue) { table } else { unchanged },
+      }
+    }
+    :lookup(tables) => tables
+    :mix(_) => panic("it's a tone change")
+  }
+}
+
 // The tables that do one tone change and then another. Each entry is found by running both, so the
 // rounding and clipping between them are kept.
 pub fn composed(first: Change, second: Change) -> Change {

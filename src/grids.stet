@@ -100,12 +100,21 @@ fn Grid.correct(edit self, correction: Correction, edit work: Work) {
 
   proof workload.bounds_lose_nothing(correction.mask, @size)
   bounds = correction.mask.bounds(@size) else return
+
+  // With more pixels than levels, it's quicker to work out each level once.
+  change: Change = if correction.change.is_tone() and bounds.width * bounds.height > 256 {
+    :lookup(correction.change.tables())
+  } else {
+    correction.change
+  }
+
+  quickest = Correction { ..correction, change }
   var covered = 0
   for y in bounds.top..bounds.bottom() {
     invariant covered == range_list(bounds.top, y)
       .sum(row => covered_in_row(correction.mask, row, bounds.left, bounds.left + bounds.width))
 
-    covered += correct_row(edit @rows[y], y, bounds.left, bounds.right(), correction)
+    covered += correct_row(edit @rows[y], y, bounds.left, bounds.right(), quickest)
   }
 
   work.add(

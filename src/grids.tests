@@ -1,4 +1,4 @@
-import ./color { Mix, Weights, gray }
+import ./color { Channel, Mix, Tone, Weights, gray }
 import ./geometry { Rect }
 import ./masks { Shape }
 import ./recipes { Action }
@@ -48,4 +48,16 @@ test "a soft mask is tested once on each pixel, and any strength above 0 is work
   expect inside.work == Work { toned: 9, mask_tests: 9 }
   expect outcome_of([:correct(Correction { change, mask: :outside(soft) })]).work
     == Work { toned: 11, mask_tests: 12 }
+}
+
+test "a tone change gives the same levels on a scan that's large enough for tables" (
+  tone: Tone,
+  only: Channel?,
+) {
+  size = Dimensions { width: 256, height: 2 }
+  change = Change.tone(tone, only)
+  var grid = Grid.filled_by(size, (x, _) => gray(u8(x))), work = Work {}
+  grid.correct(Correction { change, mask: :everywhere }, edit work)
+  expect grid == Grid.filled_by(size, (x, _) => change.apply(gray(u8(x))))
+  expect work == Work { toned: 512 }
 }
