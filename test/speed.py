@@ -46,4 +46,15 @@ def check_lone_tones():
             check_as_quick_as_lookup(tone + only, mask, "scan")
 
 
+def check_album():
+    """This recipe is slow to shorten, as each gamma needs its own table, and quick to apply."""
+    gammas = [f"gamma {units / 10_000}" for units in range(5_000, 35_000)]
+    save_scan("one", 1, 1)
+    save_scan("two", 2, 1)
+    pair, _ = timed("compare", gammas, "one", "two")
+    album, _ = timed("compare", gammas, *["one"] * 8, *["two"] * 8)
+    assert album < 3 * pair, f"16 scans of two sizes: {album:.2f} s against {pair:.2f} s for 2"
+
+
 check_lone_tones()
+check_album()
