@@ -99,6 +99,11 @@ fn compare_scan(source: RecipeFile, file: cli.File, edit printed: Set<Dimensions
 
 // One bad scan doesn't hold up the rest of an album, but it does set the exit code.
 fn compare(recipe_file: cli.File, scans: Scans) -> u8 {
+  // Shortening can be a long wait, so it's never done twice in a row for one size.
+  claim before Versions.new(recipe) {
+    not (last Versions.new returned previous and previous.original.scan_size == recipe.scan_size)
+  }
+
   source = read_recipe(recipe_file)
   var printed = Set<Dimensions>(), total = Costs {}, compared = 0, exit_code: u8 = 0
   for file in scans {
