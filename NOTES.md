@@ -62,6 +62,8 @@
 - `compare` reports a scan that's unreadable or doesn't fit the recipe, and goes on with the album.
   A mistake in the recipe stops it, at the first scan that can be read. A crop or a `size` line that
   no scan could fit is a mistake.
+- `compare` only shortens the recipe again if a scan's size differs from the last one that it
+  compared. Its memory doesn't grow with the album.
 - A picture's sides are at most 1,000,000,000 pixels, so that ellipses are exact. A file holds one
   picture, whose highest level is 255. A gray scan is read and written as color.
 - A plain scan needn't end with a blank, so one that's cut off inside its last level is still read.

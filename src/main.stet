@@ -77,11 +77,22 @@ fn apply_timed(recipe: Recipe, take scan: Grid) -> (Grid, Cost) {
   (grid, Cost { steps: recipe.steps.size, work, time: Clock.monotonic() - start })
 }
 
-// A size's shorter recipe is printed first, unless it's in `printed`. It's worked out again for
-// each scan, since that's quick, and an album may have as many sizes as scans.
-fn compare_scan(source: RecipeFile, file: cli.File, edit printed: Set<Dimensions>) -> Costs {
+// A size's shorter recipe is printed first, unless it's in `printed`. Only the latest size's
+// recipes are kept, since an album may have as many sizes as scans.
+fn compare_scan(
+  source: RecipeFile,
+  file: cli.File,
+  edit printed: Set<Dimensions>,
+  edit latest: Versions?,
+) -> Costs {
   scan = read_scan(file)
-  versions = Versions(source.for_size(scan.size, file.text()))
+  if latest?.original.scan_size != scan.size {
+    recipe = source.for_size(scan.size, file.text())
+    latest = none  // This frees the last size's recipes before the next are made.
+    latest = Versions(recipe)
+  }
+
+  versions = latest else panic("this size's recipes were made")
   gap = if printed.is_empty() { "" } else { "\n" }
   is_new_size = printed.add(scan.size)
   write(if is_new_size { "{gap}{versions.listing()}\n" } else { gap })
@@ -105,9 +116,12 @@ fn compare(recipe_file: cli.File, scans: Scans) -> u8 {
   }
 
   source = read_recipe(recipe_file)
-  var printed = Set<Dimensions>(), total = Costs {}, compared = 0, exit_code: u8 = 0
+  var printed = Set<Dimensions>(), latest: Versions? = none
+  var total = Costs {}, compared = 0, exit_code: u8 = 0
   for file in scans {
-    costs = compare_scan(source, file, edit printed) catch :bad_scan(message) {
+    invariant if last Versions.new returned previous { latest == previous }
+
+    costs = compare_scan(source, file, edit printed, edit latest) catch :bad_scan(message) {
       exit_code = report(:bad_scan(message))
       continue
     }
