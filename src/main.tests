@@ -370,6 +370,28 @@ test "a spot is the same if it's the same on the kept picture" with scenarios {
   })
 }
 
+test "a scratch's overlapping spots each become one lookup" with scenarios {
+  var steps = ""
+  for tone in ["brightness 20", "curve 0:0 240:240 on blue"] {
+    for left in [0, 2, 4, 6] { steps.add("{tone} inside ellipse {left} 0 6 6\n") }
+  }
+
+  with_tool(() => {
+    write_file("scratch.recipe", steps)
+    expect run_command("shorten scratch.recipe 20 8") == printing([
+      "# Shortened from 8 steps to 4.",
+      "size 20 8",
+      "lookup t1 t1 t2 inside ellipse 0 0 6 6                  # lines 1, 5",
+      "lookup t1 t1 t2 inside ellipse 2 0 6 6                  # lines 2, 6",
+      "lookup t1 t1 t2 inside ellipse 4 0 6 6                  # lines 3, 7",
+      "lookup t1 t1 t2 inside ellipse 6 0 6 6                  # lines 4, 8",
+      "",
+      "table t1 20..255 255*20",
+      "table t2 20..240 240*35",
+    ])
+  })
+}
+
 test "a wrong feather is refused with its line" with scenarios {
   with_tool(() => {
     expect shortened("invert\nbrightness 10 feather 2\n")

@@ -56,5 +56,34 @@ def check_album():
     assert album < 3 * pair, f"16 scans of two sizes: {album:.2f} s against {pair:.2f} s for 2"
 
 
+def check_passes(spots, *passes):
+    """Each pass gives the tone change for the nth spot. Returns how many steps are left."""
+    lines = [f"{tone(n)} inside {spot}" for tone in passes for n, spot in enumerate(spots)]
+    seconds, listing = timed("shorten", lines, 6000, 4000)
+    assert seconds < 2, f"{seconds:.1f} s for '{lines[0]}' to '{lines[-1]}'"
+    return listing.count(b" inside ")
+
+
+def always(tone):
+    return lambda _: tone
+
+
+SCRATCH = [f"ellipse {2 * n} 0 6 6" for n in range(2000)]
+STREAKS = [f"rect {6 * n} 0 1 4000" for n in range(1000)]
+STREAKS += [f"rect 0 {4 * n} 6000 1" for n in range(1000)]
+PILE = [f"rect {x} {y} 500 500" for x in range(50) for y in range(40)]
+PATCH = [f"ellipse {n % 300} {n // 300} 30 30" for n in rng.sample(range(300 * 300), 2000)]
+
+LIGHTEN, CAP_BLUE = always("gamma 1.2"), always("curve 0:0 240:240 on blue")
+
+
+def check_overlaps():
+    assert check_passes(SCRATCH, LIGHTEN, CAP_BLUE) == 2000
+    assert check_passes(STREAKS, LIGHTEN, CAP_BLUE) == 2000
+    assert check_passes(PILE, always("brightness 1"), always("brightness 1")) == 2000
+    assert check_passes(PATCH, LIGHTEN, always("gamma 1.2 on red")) == 2000
+
+
 check_lone_tones()
 check_album()
+check_overlaps()
