@@ -84,6 +84,27 @@ def check_overlaps():
     assert check_passes(PATCH, LIGHTEN, always("gamma 1.2 on red")) == 2000
 
 
+def drawn(*tones):
+    return lambda _: rng.choice(tones)
+
+
+def check_any_overlaps():
+    """Tries each layout with passes that hold each other back, commute, cancel or all differ."""
+    layouts = [
+        SCRATCH, STREAKS, PILE, PATCH,
+        rng.sample(SCRATCH, len(SCRATCH)),
+        [spot.replace("rect", "ellipse") for spot in PILE],
+        [f"{spot} feather {rng.choice([0, 0, 3])}" for spot in PATCH],
+    ]
+    for spots in layouts:
+        check_passes(spots, lambda n: f"gamma {(11_000 + n) / 10_000}", CAP_BLUE)
+        check_passes(spots, *[lambda _: f"brightness {rng.randint(1, 99)}"] * 2)
+        check_passes(spots, always("gain 1.1 on red"), always("gamma 0.9 on blue"))
+        check_passes(spots, *[drawn("invert", "invert on blue")] * 2)
+        check_passes(spots, *[drawn("gamma 1.2", "gain 0", "gain 1", "levels 0 200 on red")] * 2)
+
+
 check_lone_tones()
 check_album()
 check_overlaps()
+check_any_overlaps()
