@@ -263,22 +263,54 @@ pub fn Change.tables(self) -> Tables {
   }
 }
 
-// The tables that do one tone change and then another. Each entry is found by running both, so the
-// rounding and clipping between them are kept.
-pub fn composed(first: Change, second: Change) -> Change {
-  require first.is_tone(), second.is_tone()
-  claim result is :lookup(_)
-  claim every pixel: Pixel { result.apply(pixel) == second.apply(first.apply(pixel)) }
-
-  var tables = Tables { red: [0; 256], green: [0; 256], blue: [0; 256] }
-  for level in 0..256 {
-    pixel = second.apply(first.apply(gray(u8(level))))
-    tables.red[level] = pixel.red
-    tables.green[level] = pixel.green
-    tables.blue[level] = pixel.blue
+// A change, with its tables and the channels that it alters worked out once, for comparing it with
+// many others. A mix has neither.
+pub type Tabulated {
+  pub readonly change: Change,
+  tables: Tables = Tables { red: unchanged, green: unchanged, blue: unchanged },
+  alters_red: Bool = false,
+  alters_green: Bool = false,
+  alters_blue: Bool = false,
+  has_one_table: Bool = true,
+}
+  claim if @has_one_table { @tables.red == @tables.green and @tables.red == @tables.blue }
+  claim if @change.is_tone() {
+    (every pixel: Pixel { Change.lookup(@tables).apply(pixel) == @change.apply(pixel) })
+      and @alters_red == is_altered_by(@change, :red)
+      and @alters_green == is_altered_by(@change, :green)
+      and @alters_blue == is_altered_by(@change, :blue)
   }
 
-  :lookup(tables)
+pub fn Tabulated.new(change: Change) -> Tabulated {
+  claim result.change == change
+
+  if not change.is_tone() { return Tabulated { change } }
+  tables = change.tables()
+  lookup = Change.lookup(tables)
+  Tabulated {
+    change,
+    tables,
+    alters_red: lookup.alters(:red),
+    alters_green: lookup.alters(:green),
+    alters_blue: lookup.alters(:blue),
+    has_one_table: tables.red == tables.green and tables.red == tables.blue,
+  }
+}
+
+// The lookup that does one tone change and then another. Each level goes through both tables, so
+// the rounding and clipping between them are kept.
+pub fn composed(first: Tabulated, second: Tabulated) -> Change {
+  require first.change.is_tone(), second.change.is_tone()
+  claim result is :lookup(_)
+  claim every pixel: Pixel {
+    result.apply(pixel) == second.change.apply(first.change.apply(pixel))
+  }
+
+  :lookup(Tables {
+    red: table_of(level => second.tables.red[first.tables.red[level]]),
+    green: table_of(level => second.tables.green[first.tables.green[level]]),
+    blue: table_of(level => second.tables.blue[first.tables.blue[level]]),
+  })
 }
 
 // Says that this is a tone change that leaves every level as it was.
@@ -286,21 +318,10 @@ pub spec fn is_idle(change: Change) -> Bool {
   change is not :mix(_) and every pixel: Pixel { change.apply(pixel) == pixel }
 }
 
-pub fn Change.is_neutral_tone(self) -> Bool {
-  claim result == is_idle(self)
+pub fn Tabulated.is_neutral_tone(self) -> Bool {
+  claim result == is_idle(@change)
 
-  if not @is_tone() { return false }
-  for level in 0..256 {
-    invariant every tried: u8 {
-      if tried < level { @apply(gray(tried)) == gray(tried) }
-    }
-
-    if @apply(gray(u8(level))) != gray(u8(level)) { return false }
-  }
-
-  // A tone change treats each channel by itself, so the grays say all that it does.
-  prove every pixel: Pixel { @apply(pixel) == pixel }
-  true
+  @change.is_tone() and not (@alters_red or @alters_green or @alters_blue)
 }
 
 pub spec fn is_altered_by(change: Change, channel: Channel) -> Bool {
@@ -314,7 +335,6 @@ pub fn Change.alters(self, channel: Channel) -> Bool {
   require @is_tone()
   claim result == is_altered_by(self, channel)
 
-  if self is :tone(_, some(only)) and only != channel { return false }
   for level in 0..256 {
     invariant every tried: u8 {
       if tried < level { level_of(@apply(gray(tried)), channel) == tried }
@@ -342,11 +362,13 @@ pub spec fn share_a_channel(a: Change, b: Change) -> Bool {
   any channel: Channel { is_altered_by(a, channel) and is_altered_by(b, channel) }
 }
 
-pub fn Change.shares_channel_with(self, other: Change) -> Bool {
-  require @is_tone(), other.is_tone()
-  claim result == share_a_channel(self, other)
+pub fn Tabulated.shares_channel_with(self, other: Tabulated) -> Bool {
+  require @change.is_tone(), other.change.is_tone()
+  claim result == share_a_channel(@change, other.change)
 
-  Channel.all.any(channel => @alters(channel) and other.alters(channel))
+  (@alters_red and other.alters_red)
+    or (@alters_green and other.alters_green)
+    or (@alters_blue and other.alters_blue)
 }
 
 // Says that two changes give the same color in either order, at full strength.
@@ -354,17 +376,27 @@ pub spec fn commute(a: Change, b: Change) -> Bool {
   every pixel: Pixel { a.apply(b.apply(pixel)) == b.apply(a.apply(pixel)) }
 }
 
-pub fn Change.commutes_with(self, other: Change) -> Bool {
-  require @is_tone(), other.is_tone()
-  claim result == commute(self, other)
+fn tables_commute(a: Table, b: Table) -> Bool {
+  claim result == every level: u8 { a[b[level]] == b[a[level]] }
 
   for level in 0..256 {
-    pixel = gray(u8(level))
-    if @apply(other.apply(pixel)) != other.apply(@apply(pixel)) { return false }
+    if a[b[level]] != b[a[level]] { return false }
   }
 
-  proof grays_show_commuting(self, other)
   true
+}
+
+pub fn Tabulated.commutes_with(self, other: Tabulated) -> Bool {
+  require @change.is_tone(), other.change.is_tone()
+  claim result == commute(@change, other.change)
+
+  if @has_one_table and other.has_one_table { return tables_commute(@tables.red, other.tables.red) }
+
+  (not (@alters_red and other.alters_red) or tables_commute(@tables.red, other.tables.red))
+    and (not (@alters_green and other.alters_green)
+      or tables_commute(@tables.green, other.tables.green))
+    and (not (@alters_blue and other.alters_blue)
+      or tables_commute(@tables.blue, other.tables.blue))
 }
 
 // A change that should only lighten or darken never turns the order of two levels around, as it

@@ -1,11 +1,11 @@
 // Shortens a recipe without changing a pixel of what it makes.
-part proofs/optimizer, proofs/fusing, proofs/lines
+part fusing, proofs/optimizer, proofs/fusing, proofs/lines
 
 import ./grids { Grid, spent_on }
 import ./geometry { Dimensions, Rect, View, is_in, is_within, shown_at }
 import ./masks { Mask, Shape, has_fade_in, has_feather, is_trimmed, share_a_pixel, strength_at }
 import ./color {
-  Change, Channel, Pixel, commute, composed, is_altered_by, is_idle, share_a_channel,
+  Change, Channel, Pixel, Tabulated, commute, composed, is_altered_by, is_idle, share_a_channel,
 }
 import ./recipes {
   Correction, Dose, Recipe, Step, changes_at, changes_by, is_numbered, color_after, dose_at,
@@ -271,238 +271,6 @@ pub spec fn is_fused(steps: [Step], picture: Dimensions) -> Bool {
   }
 }
 
-fn can_fuse(first: Correction, second: Correction) -> Bool {
-  claim result == are_fusable(first, second)
-
-  if not (first.change.is_tone() and second.change.is_tone() and first.mask == second.mask) {
-    return false
-  }
-
-  // A soft edge blends after each step, so a channel that both change would be blended twice.
-  not (first.mask.is_soft() and first.change.shares_channel_with(second.change))
-}
-
-// The shape that a spot repair works on. Any other correction has none.
-fn spot_of(correction: Correction) -> Shape? {
-  if correction.change.is_tone() and correction.mask is :inside(shape) { shape } else { none }
-}
-
-// Whether a correction can go ahead of a step. Only spot repairs do, and only if no pixel changes.
-fn can_pass(correction: Correction, step: Step, picture: Dimensions) -> Bool {
-  claim if step.action is :correct(other) and other.mask != correction.mask {
-    result == may_pass(correction, step, picture)
-  }
-
-  :correct(other) = step.action else return false
-  spot = spot_of(correction) else return false
-  other_spot = spot_of(other) else return false
-  area = spot.frame.overlap(other_spot.frame)?.clipped(picture) else return true
-  if not spot.meets(other_spot, area) { return true }
-  if not correction.change.shares_channel_with(other.change) { return true }
-
-  // A fade rounds, so two changes may commute at full strength and not there.
-  if spot.fades_in(area) or other_spot.fades_in(area) { return false }
-  correction.change.commutes_with(other.change)
-}
-
-// The position of the step that a correction joins, and that step's own correction. It's the last
-// step, or for a spot repair, the latest on its spot.
-fn partner_of(correction: Correction, recipe: Recipe) -> (Size, Correction)? {
-  claim match result {
-    some((at, earlier)) => could_join(correction, recipe.steps, at, recipe.final_size)
-      and recipe.steps[at].action == :correct(earlier)
-    none => not has_partner(correction, recipe.steps, recipe.final_size)
-  }
-
-  for at, step in reverse recipe.steps {
-    :correct(earlier) = step.action else return none
-    if earlier.mask == correction.mask {
-      can_join = can_fuse(earlier, correction)
-        and recipe.steps[at + 1..].all(between => can_pass(correction, between, recipe.final_size))
-      return if can_join { (at, earlier) } else { none }
-    }
-
-    if spot_of(correction) is none or spot_of(earlier) is none { return none }
-  }
-
-  none
-}
-
-spec fn has_masks_of(masks: Set<Mask>, steps: [Step]) -> Bool {
-  every step in steps {
-    if step.action is :correct(correction) { masks.has(correction.mask) }
-  }
-}
-
-// Says that `new` does what `steps` and then a correction would, with no more work.
-spec fn stands_for(
-  new: [Step],
-  steps: [Step],
-  correction: Correction,
-  scan_size: Dimensions,
-) -> Bool {
-  opaque
-  picture = size_after(scan_size, steps)
-  size_after(scan_size, new) == picture
-    and (every x: Int, y: Int {
-      if is_within(picture, x, y) {
-        origin(new, x, y) == origin(steps, x, y)
-          and act_alike(changes_at(new, x, y), changes_at(steps, x, y) + dose_at(correction, x, y))
-      }
-    })
-    and every task: Task {
-      work_of(task, scan_size, new)
-        <= work_of(task, scan_size, steps) + covered_in(reach(task, correction), picture.rect())
-    }
-}
-
-// Adds a correction to a recipe, as part of an earlier step if the two can be fused.
-fn add_fused(
-  edit recipe: Recipe,
-  correction: Correction,
-  lines: [Int],
-  edit masks_seen: Set<Mask>,
-) {
-  proved require has_masks_of(masks_seen, recipe.steps)
-  claim has_masks_of(masks_seen, recipe.steps)
-  claim recipe.scan_size == old recipe.scan_size and recipe.final_size == old recipe.final_size
-  claim recipe.steps.size <= (old recipe.steps).size + 1
-  claim if is_fused(old recipe.steps, recipe.final_size)
-      and recipe.steps.size > (old recipe.steps).size {
-    is_fused(recipe.steps, recipe.final_size)
-  }
-
-  claim if is_cropped_first(old recipe)
-      and correction.mask is not :nowhere
-      and is_trimmed(correction.mask, recipe.final_size) {
-    is_cropped_first(recipe)
-  }
-
-  claim stands_for(recipe.steps, old recipe.steps, correction, recipe.scan_size)
-  claim every line: Int {
-    times_named(recipe.steps, line) <= times_named(old recipe.steps, line) + lines.count_of(line)
-  }
-
-  claim every step: Step {
-    if step.action == :correct(correction) and step.lines == lines {
-      takes_in(recipe.steps, old recipe.steps, step)
-    }
-  }
-
-  claim every step in recipe.steps {
-    if step.action is :remap(_) { (old recipe.steps).has(step) }
-  }
-
-  spec before = recipe.steps
-
-  // With any other mask, a neutral tone change joins its partner, if it has one.
-  if correction.mask.is_soft() and correction.change.is_neutral_tone() { return }
-
-  // A spot's first repair has nothing to find, and would look through all the other spots for it.
-  is_new_mask = masks_seen.add(correction.mask)
-  if not is_new_mask and partner_of(correction, recipe) is some((at, earlier)) {
-    change = composed(earlier.change, correction.change)
-    if change.is_neutral_tone() {
-      recipe.remove_correction(at)
-      proof canceling_is_exact(before, at, earlier, correction, change, recipe.scan_size)
-    } else {
-      recipe.amend_correction(at, change, lines)
-      proof joining_is_exact(
-        before,
-        at,
-        earlier,
-        correction,
-        change,
-        recipe.steps[at],
-        recipe.scan_size,
-      )
-    }
-  } else if not correction.change.is_neutral_tone() {
-    recipe.add(Step { action: :correct(correction), lines })
-  }
-}
-
-// Goes down the recipe, and fuses each tone change that can join an earlier one.
-fn fuse_tones(recipe: Recipe) -> Recipe {
-  proved require is_cropped_first(recipe)
-  claim result.scan_size == recipe.scan_size and result.final_size == recipe.final_size
-  claim is_equivalent(result.steps, recipe.steps, recipe.final_size)
-  claim result.steps.size <= recipe.steps.size and does_no_more_work(result, recipe)
-  claim is_cropped_first(result)
-  claim if result.steps.size == recipe.steps.size { is_fused(result.steps, result.final_size) }
-  claim every line: Int {
-    times_named(result.steps, line) <= times_named(recipe.steps, line)
-  }
-
-  claim every step in result.steps {
-    if step.action is :remap(_) { recipe.steps.has(step) }
-  }
-
-  claim if is_in_order(recipe.steps) { is_in_order(result.steps) }
-  claim every original: List<Step> {
-    if comes_from(recipe.steps, original, recipe.final_size) {
-      comes_from(result.steps, original, recipe.final_size)
-    }
-  }
-
-  prove every at in 1..=recipe.steps.size {
-    size_after(recipe.scan_size, recipe.steps[..at])
-      == size_after(recipe.scan_size, recipe.steps[..1])
-  }
-
-  var fused = Recipe(recipe.scan_size), masks_seen = Set<Mask>()
-  for at, step in recipe.steps {
-    invariant fused.scan_size == recipe.scan_size and fused.steps.size <= at
-    invariant fused.final_size == size_after(recipe.scan_size, recipe.steps[..at])
-    invariant is_equivalent(fused.steps, recipe.steps[..at], fused.final_size)
-    invariant at == 0 or fused.final_size == recipe.final_size
-    invariant is_cropped_first(fused) and has_masks_of(masks_seen, fused.steps)
-    invariant if fused.steps.size == at { is_fused(fused.steps, recipe.final_size) }
-    invariant every task: Task {
-      work_of(task, recipe.scan_size, fused.steps)
-        <= work_of(task, recipe.scan_size, recipe.steps[..at])
-    }
-
-    invariant every line: Int {
-      times_named(fused.steps, line) <= times_named(recipe.steps[..at], line)
-    }
-
-    invariant every kept in fused.steps {
-      if kept.action is :remap(_) { recipe.steps.has(kept) }
-    }
-
-    invariant if is_in_order(recipe.steps) { is_in_order(fused.steps + recipe.steps[at..]) }
-    invariant every original: List<Step> {
-      if comes_from(recipe.steps, original, recipe.final_size) {
-        comes_from(fused.steps, original, recipe.final_size)
-      }
-    }
-
-    spec before = fused.steps
-    match step.action {
-      :remap(_) => fused.add(step)
-      :correct(correction) => {
-        add_fused(edit fused, correction, step.lines, edit masks_seen)
-        proof stays_equivalent(
-          fused.steps,
-          before,
-          recipe.steps[..at],
-          step,
-          correction,
-          recipe.scan_size,
-        )
-        prove recipe.steps[..at + 1] == recipe.steps[..at] + [step]
-      }
-    }
-
-    prove before + recipe.steps[at..] == before + [step] + recipe.steps[at + 1..]
-    proof order_is_kept(fused.steps, before, step, recipe.steps[at + 1..])
-    proof sources_are_kept(fused.steps, before, step, recipe.final_size)
-  }
-
-  fused
-}
-
 pub fn shorten(recipe: Recipe) -> Recipe {
   claim never panics
   claim terminates
@@ -515,18 +283,7 @@ pub fn shorten(recipe: Recipe) -> Recipe {
     is_in_order(result.steps) and comes_from(result.steps, recipe.steps, recipe.final_size)
   }
 
-  // Fusing can clear the way for a repair that an overlap held back, so it's done until none joins.
-  var shorter = crop_first(recipe)
-  loop {
-    invariant shorter.scan_size == recipe.scan_size and shorter.final_size == recipe.final_size
-    invariant is_equivalent(shorter.steps, recipe.steps, recipe.final_size)
-
-    decreases shorter.steps.size
-
-    steps_before = shorter.steps.size
-    shorter = fuse_tones(shorter)
-    if shorter.steps.size == steps_before { return shorter }
-  }
+  fuse_tones(crop_first(recipe))
 }
 
 // The shorter recipe makes the same picture as the original, from any scan.

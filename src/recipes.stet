@@ -1,7 +1,5 @@
 // A recipe for scans of one size, and what it means. The spec functions here are the model that
 // both the optimizer and the code that applies a recipe are proved against.
-part proofs/recipes
-
 import ./color { Change, Pixel, Strength }
 import ./geometry { Dimensions, View, shown_at }
 import ./masks { Mask, strength_at }
@@ -127,29 +125,4 @@ pub fn Recipe.add(edit self, take step: Step) {
 
   if step.action is :remap(view) { @final_size = view.size() }
   @steps.push(step)
-}
-
-// Gives a correction another change, which more lines have gone into.
-pub fn Recipe.amend_correction(edit self, at: Size, change: Change, more_lines: [Int]) {
-  require at < @steps.size and @steps[at].action is :correct(_)
-  claim @steps == (old @steps).with_item_at(at, @steps[at])
-  claim (old @steps)[at].action is :correct(was)
-    and @steps[at].action == :correct(Correction { ..was, change })
-  claim @steps[at].lines == (old @steps)[at].lines + more_lines
-  claim @scan_size == old @scan_size and @final_size == old @final_size
-
-  spec before = @steps
-  edit step = @steps[at]
-  if edit step.action is :correct(correction) { correction.change = change }
-  step.lines.extend(more_lines)
-  proof replacing_keeps_sizes(@scan_size, before, at, @steps[at])
-}
-
-pub fn Recipe.remove_correction(edit self, at: Size) {
-  require at < @steps.size and @steps[at].action is :correct(_)
-  claim @steps == (old @steps).without(at)
-  claim @scan_size == old @scan_size and @final_size == old @final_size
-
-  proof removing_keeps_sizes(@scan_size, @steps, at)
-  _ = @steps.remove(at)
 }

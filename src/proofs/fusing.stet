@@ -2,6 +2,28 @@
 // were neighbors, and the steps that it passed are then put back one at a time.
 part of optimizer
 
+// Says that `new` does what `steps` and then a correction would, with no more work.
+spec fn stands_for(
+  new: [Step],
+  steps: [Step],
+  correction: Correction,
+  scan_size: Dimensions,
+) -> Bool {
+  opaque
+  picture = size_after(scan_size, steps)
+  size_after(scan_size, new) == picture
+    and (every x: Int, y: Int {
+      if is_within(picture, x, y) {
+        origin(new, x, y) == origin(steps, x, y)
+          and act_alike(changes_at(new, x, y), changes_at(steps, x, y) + dose_at(correction, x, y))
+      }
+    })
+    and every task: Task {
+      work_of(task, scan_size, new)
+        <= work_of(task, scan_size, steps) + covered_in(reach(task, correction), picture.rect())
+    }
+}
+
 proof fn fusing_is_exact(first: Correction, second: Correction, both: Change) {
   require first.change.is_tone(), second.change.is_tone()
   require not (has_feather(second.mask) and share_a_channel(first.change, second.change))
