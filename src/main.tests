@@ -392,6 +392,34 @@ test "a scratch's overlapping spots each become one lookup" with scenarios {
   })
 }
 
+test "steps that are left out don't keep a soft spot's repairs apart" with scenarios {
+  steps = """
+    invert on blue inside rect 4 0 6 6
+    brightness 10 on red inside rect 0 0 6 6 feather 1
+    invert inside rect 4 0 6 6
+    invert on blue inside rect 4 0 6 6
+    invert inside rect 4 0 6 6
+    brightness 20 on blue inside rect 0 0 6 6 feather 1
+    brightness 5 on red inside rect 0 0 6 6 feather 1
+    brightness 5 on blue inside rect 0 0 6 6 feather 1
+    """
+  with_tool(() => {
+    write_file("spots.recipe", steps)
+    expect run_command("shorten spots.recipe 20 8") == printing([
+      "# Shortened from 8 steps to 2.",
+      "# Left out, with no effect on the result: lines 1, 3-5.",
+      "size 20 8",
+      "lookup t1 t2 t3 inside rect 0 0 6 6 feather 1           # lines 2, 6",
+      "lookup t4 t2 t4 inside rect 0 0 6 6 feather 1           # lines 7-8",
+      "",
+      "table t1 10..255 255*10",
+      "table t2 0..255",
+      "table t3 20..255 255*20",
+      "table t4 5..255 255*5",
+    ])
+  })
+}
+
 test "a wrong feather is refused with its line" with scenarios {
   with_tool(() => {
     expect shortened("invert\nbrightness 10 feather 2\n")
