@@ -18,6 +18,8 @@
    give without a mask. It gives the first at strength 0, and the second at strength 1.
 8. Each step of the shorter recipe names just the lines that it came from, and no line is named twice.
 9. The steps that remain keep the order of their first lines, after the geometry.
+10. If I comment out all the lines that are listed as having no effect, I get the same steps, naming
+    the same lines.
 
 ## Other rules
 - A recipe is shortened for each size of scan. The shorter one names its size, and refuses any other.
@@ -52,7 +54,6 @@
 - Mixes are never combined, since each one rounds and clips.
 - Tone changes that together leave every level alone are left out, and so is geometry that cancels.
   That geometry is listed apart from what has no effect, since deleting it could move a mask.
-- The corrections that are listed as having no effect can be deleted from the original, all together.
 - A recipe's lines end with LF, CR LF or CR. A comment that could hide a step is reported before
   any other mistake, since what it hides may be their cause.
 - A crop has to fit inside the picture. It's never trimmed to fit.

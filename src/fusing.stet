@@ -173,6 +173,39 @@ fn with_slots(recipe: Recipe, slots: [Slot]) -> Recipe {
   shorter
 }
 
+// Whether each slot was left out, by itself or as part of the one that it joined.
+fn are_left_out(slots: [Slot]) -> List<Bool> {
+  var answers = List<Bool>()
+  for slot in slots {
+    answers.push(match slot.fate {
+      :stands => false
+      :joined(partner) => answers[partner]
+      :left_out => true
+    })
+  }
+
+  answers
+}
+
+// Leaves out the slots that are marked, and returns whether any of them still stood.
+fn leave_out(edit slots: [Slot], marked: [Bool]) -> Bool {
+  var did_any_stand = false
+  for at, edit slot in slots {
+    if marked[at] and slot.fate is :stands {
+      slot.fate = :left_out
+      did_any_stand = true
+    }
+  }
+
+  did_any_stand
+}
+
+// Repairs that cancel may first have held another back, until a later one joined it. So whenever
+// some are left out, this starts again without them.
 fn fuse_tones(recipe: Recipe) -> Recipe {
-  with_slots(recipe, fused(slots_of(recipe.steps), recipe.final_size))
+  var slots = slots_of(recipe.steps)
+  loop {
+    attempt = fused(slots, recipe.final_size)
+    if not leave_out(edit slots, are_left_out(attempt)) { return with_slots(recipe, attempt) }
+  }
 }

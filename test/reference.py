@@ -341,6 +341,11 @@ def fused_lines(steps, width, height):
         Fused([each.line], each.words[0] not in ("mix", "grayscale"), each.change, each.mask)
         for each in kept
     ]
-    while len(shorter := fuse_once(steps, places)) < len(steps):
-        steps = shorter
-    return [step.lines for step in steps]
+    while True:  # The steps that are left out must count for nothing, as if they were comments.
+        fused = steps
+        while len(shorter := fuse_once(fused, places)) < len(fused):
+            fused = shorter
+        named = {line for step in fused for line in step.lines}
+        if len(named) == len(steps):
+            return [step.lines for step in fused]
+        steps = [step for step in steps if step.lines[0] in named]
