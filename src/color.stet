@@ -236,22 +236,34 @@ pub fn Change.is_tone(self) -> Bool { self is not :mix(_) }
 
 pub fn gray(level: u8) -> Pixel { Pixel { red: level, green: level, blue: level } }
 
-const unchanged: Table = table_of(level => level)
-
 inline fn table_of(answer: fn(u8) -> u8) -> Table {
+  claim every level: u8 { result[level] == answer(level) }
+
   var table: Table = [0; 256]
-  for level in 0..256 { table[level] = answer(u8(level)) }
+  for level in 0..256 {
+    invariant every done: u8 {
+      if done < level { table[done] == answer(done) }
+    }
+
+    table[level] = answer(u8(level))
+  }
+
   table
+}
+
+pub spec fn are_tables_of(tables: Tables, change: Change) -> Bool {
+  every pixel: Pixel { Change.lookup(tables).apply(pixel) == change.apply(pixel) }
 }
 
 // The tables that do what a tone change does.
 pub fn Change.tables(self) -> Tables {
   require @is_tone()
-  claim every pixel: Pixel { Change.lookup(result).apply(pixel) == @apply(pixel) }
+  claim are_tables_of(result, self)
 
   match self {
     :tone(tone, only) => {
       table = table_of(level => tone.apply(level))
+      unchanged = table_of(level => level)
       Tables {
         red: if only is none | some(:red) { table } else { unchanged },
         green: if only is none | some(:green) { table } else { unchanged },
@@ -267,7 +279,7 @@ pub fn Change.tables(self) -> Tables {
 // many others. A mix has neither.
 pub type Tabulated {
   pub readonly change: Change,
-  tables: Tables = Tables { red: unchanged, green: unchanged, blue: unchanged },
+  tables: Tables = Tables { red: [0; 256], green: [0; 256], blue: [0; 256] },
   alters_red: Bool = false,
   alters_green: Bool = false,
   alters_blue: Bool = false,
@@ -275,7 +287,7 @@ pub type Tabulated {
 }
   claim if @has_one_table { @tables.red == @tables.green and @tables.red == @tables.blue }
   claim if @change.is_tone() {
-    (every pixel: Pixel { Change.lookup(@tables).apply(pixel) == @change.apply(pixel) })
+    are_tables_of(@tables, @change)
       and @alters_red == is_altered_by(@change, :red)
       and @alters_green == is_altered_by(@change, :green)
       and @alters_blue == is_altered_by(@change, :blue)
@@ -377,7 +389,7 @@ pub spec fn commute(a: Change, b: Change) -> Bool {
 }
 
 fn tables_commute(a: Table, b: Table) -> Bool {
-  claim result == every level: u8 { a[b[level]] == b[a[level]] }
+  claim result == commute_on_levels(a, b)
 
   for level in 0..256 {
     if a[b[level]] != b[a[level]] { return false }
@@ -388,7 +400,9 @@ fn tables_commute(a: Table, b: Table) -> Bool {
 
 pub fn Tabulated.commutes_with(self, other: Tabulated) -> Bool {
   require @change.is_tone(), other.change.is_tone()
-  claim result == commute(@change, other.change)
+  claim result == commute(@change, other.change) by {
+    tables_show_commuting(@change, @tables, other.change, other.tables)
+  }
 
   if @has_one_table and other.has_one_table { return tables_commute(@tables.red, other.tables.red) }
 

@@ -1,5 +1,5 @@
 // Shortens a recipe without changing a pixel of what it makes.
-part fusing, proofs/optimizer, proofs/fusing, proofs/lines
+part fusing, proofs/optimizer, proofs/fusing, proofs/lines, proofs/slots
 
 import ./grids { Grid, spent_on }
 import ./geometry { Dimensions, Rect, View, is_in, is_within, shown_at }

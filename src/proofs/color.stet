@@ -52,24 +52,25 @@ proof fn channel_stands_alone(change: Change, pixel: Pixel, other: Pixel, channe
   claim level_of(change.apply(pixel), channel) == level_of(change.apply(other), channel)
 }
 
-proof fn grays_show_commuting(a: Change, b: Change) {
-  require a.is_tone(), b.is_tone()
-  require every level: u8 {
-    a.apply(b.apply(gray(level))) == b.apply(a.apply(gray(level)))
-  }
+spec fn commute_on_levels(a: Table, b: Table) -> Bool {
+  every level: u8 { a[b[level]] == b[a[level]] }
+}
 
+proof fn tables_show_commuting(a: Change, of_a: Tables, b: Change, of_b: Tables) {
+  require are_tables_of(of_a, a), are_tables_of(of_b, b)
   claim commute(a, b)
+    == (commute_on_levels(of_a.red, of_b.red)
+      and commute_on_levels(of_a.green, of_b.green)
+      and commute_on_levels(of_a.blue, of_b.blue))
 
-  prove every pixel: Pixel { a.apply(b.apply(pixel)) == b.apply(a.apply(pixel)) } by {
-    prove every channel: Channel {
-      level_of(a.apply(b.apply(pixel)), channel) == level_of(b.apply(a.apply(pixel)), channel)
-    } by {
-      like = gray(level_of(pixel, channel))
-      channel_stands_alone(a, pixel, like, channel)
-      channel_stands_alone(b, pixel, like, channel)
-      channel_stands_alone(a, b.apply(pixel), b.apply(like), channel)
-      channel_stands_alone(b, a.apply(pixel), a.apply(like), channel)
+  prove every level: u8 {
+    if commute(a, b) {
+      of_a.red[of_b.red[level]] == of_b.red[of_a.red[level]]
+        and of_a.green[of_b.green[level]] == of_b.green[of_a.green[level]]
+        and of_a.blue[of_b.blue[level]] == of_b.blue[of_a.blue[level]]
     }
+  } by {
+    prove a.apply(b.apply(gray(level))) == b.apply(a.apply(gray(level)))
   }
 }
 

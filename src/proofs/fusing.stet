@@ -182,14 +182,10 @@ proof fn neighbors_join(
     }
   }
 
-  claim if is_idle(both) { stands_for(front, front + [step], second, scan_size) }
-
   fusing_is_exact(first, second, both)
-  color.idle_at_any_strength(both)
   prove every x: Int, y: Int {
     apart = changes_at(front, x, y) + dose_at(first, x, y) + dose_at(second, x, y)
     act_alike(changes_at(front, x, y) + dose_at(joined, x, y), apart)
-      and if is_idle(both) { act_alike(changes_at(front, x, y), apart) }
   } by {
     tone_comes_last(changes_at(front, x, y), joined, x, y)
     tone_comes_last(changes_at(front, x, y), first, x, y)
@@ -217,36 +213,81 @@ proof fn joining_is_exact(
   passed_steps_go_back(front + [new], front + [steps[at]], passed, second, scan_size)
 }
 
-proof fn canceling_is_exact(
-  steps: [Step],
-  at: Int,
-  first: Correction,
-  second: Correction,
-  both: Change,
-  scan_size: Dimensions,
-) {
-  require could_join(second, steps, at, size_after(scan_size, steps))
-  require steps[at].action == :correct(first), is_composed(both, first, second), is_idle(both)
-  claim stands_for(steps.without(at), steps, second, scan_size)
-
-  (front, passed) = (steps[..at], steps[at + 1..])
-  corrections_keep_size(front + [steps[at]], passed, scan_size)
-  neighbors_join(front, steps[at], first, second, both, scan_size)
-  passed_steps_go_back(front, front + [steps[at]], passed, second, scan_size)
+spec fn are_corrections(steps: [Step]) -> Bool {
+  every step in steps { step.action is :correct(_) }
 }
 
-proof fn stays_equivalent(
+// Corrections add the same changes and the same work, whatever came before them.
+proof fn corrections_follow_on(steps: [Step], more: [Step], scan_size: Dimensions) {
+  picture = size_after(scan_size, steps)
+
+  decreases more.size
+  require are_corrections(more)
+
+  claim size_after(scan_size, steps + more) == picture and size_after(picture, more) == picture
+  claim every x: Int, y: Int {
+    origin(steps + more, x, y) == origin(steps, x, y)
+      and changes_at(steps + more, x, y) == changes_at(steps, x, y) + changes_at(more, x, y)
+  }
+
+  claim every task: Task {
+    work_of(task, scan_size, steps + more)
+      == work_of(task, scan_size, steps) + work_of(task, picture, more)
+  }
+
+  if more.last() is some(last) {
+    corrections_follow_on(steps, more[..more.size - 1], scan_size)
+  }
+}
+
+// What stands for the steps so far still does once the rest are added.
+proof fn rest_is_equivalent(
   new: [Step],
-  fused: [Step],
-  original: [Step],
+  steps: [Step],
   step: Step,
   correction: Correction,
-  scan_size: Dimensions,
+  rest: [Step],
+  picture: Dimensions,
 ) {
-  picture = size_after(scan_size, fused)
+  require stands_for(new, steps, correction, picture), step.action == :correct(correction)
+  require size_after(picture, steps) == picture, are_corrections(rest)
+  claim is_equivalent(new + rest, steps + [step] + rest, picture)
+  claim every task: Task {
+    work_of(task, picture, new + rest) <= work_of(task, picture, steps + [step] + rest)
+  }
 
-  require is_equivalent(fused, original, picture), stands_for(new, fused, correction, scan_size)
-  require step.action == :correct(correction)
+  corrections_follow_on(new, rest, picture)
+  corrections_follow_on(steps + [step], rest, picture)
+  prove is_equivalent(new, steps + [step], picture)
+  prove every x: Int, y: Int {
+    if is_within(picture, x, y) {
+      act_alike(changes_at(new + rest, x, y), changes_at(steps + [step] + rest, x, y))
+    }
+  } by {
+    alike_runs_end_alike(
+      changes_at(new, x, y),
+      changes_at(steps + [step], x, y),
+      changes_at(rest, x, y),
+    )
+  }
+}
 
-  claim is_equivalent(new, original + [step], picture)
+proof fn alike_runs_end_alike(a: [Dose], b: [Dose], rest: [Dose]) {
+  decreases rest.size
+  require act_alike(a, b)
+  claim act_alike(a + rest, b + rest)
+
+  if rest.last() is some(last) { alike_runs_end_alike(a, b, rest[..rest.size - 1]) }
+}
+
+proof fn idle_step_can_go(steps: [Step], correction: Correction, picture: Dimensions) {
+  require is_idle(correction.change)
+  claim stands_for(steps, steps, correction, picture)
+
+  color.idle_at_any_strength(correction.change)
+  prove every x: Int, y: Int {
+    act_alike(changes_at(steps, x, y), changes_at(steps, x, y) + dose_at(correction, x, y))
+  } by {
+    tone_comes_last(changes_at(steps, x, y), correction, x, y)
+  }
 }

@@ -34,13 +34,10 @@ spec fn is_joined(both: Step, a: Step, b: Step) -> Bool {
     and both.lines == a.lines + b.lines
 }
 
-// Says that a step was added, or was left out with or without another, or joined an earlier one.
+// Says that a step was left out, or joined an earlier one.
 spec fn takes_in(new: [Step], steps: [Step], step: Step) -> Bool {
   opaque
-  new == steps + [step]
-    or new == steps
-    or (any at in 0..steps.size { new == steps.without(at) })
-    or any at in 0..steps.size { joins_at(new, steps, step, at) }
+  new == steps or any at in 0..steps.size { joins_at(new, steps, step, at) }
 }
 
 spec fn joins_at(new: [Step], steps: [Step], step: Step, at: Int) -> Bool {

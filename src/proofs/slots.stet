@@ -1,0 +1,481 @@
+// Why the slots that stand make the same pixels after each join, and after starting again.
+part of optimizer
+
+spec fn standing(slots: [Slot]) -> [Step] {
+  claim are_corrections(result)
+
+  last = slots.last() else return []
+  earlier = standing(slots[..slots.size - 1])
+  if last.fate is :stands { earlier + [last.step()] } else { earlier }
+}
+
+proof fn standing_adds_up(a: [Slot], b: [Slot]) {
+  decreases b.size
+  claim standing(a + b) == standing(a) + standing(b)
+
+  if b.last() is some(last) { standing_adds_up(a, b[..b.size - 1]) }
+}
+
+proof fn standing_splits(slots: [Slot], at: Int) {
+  require 0 <= at < slots.size
+  claim standing(slots)
+    == if slots[at].fate is :stands {
+      standing(slots[..at]) + [slots[at].step()] + standing(slots[at + 1..])
+    } else {
+      standing(slots[..at]) + standing(slots[at + 1..])
+    }
+
+  standing_adds_up(slots[..at + 1], slots[at + 1..])
+}
+
+spec fn are_trimmed(steps: [Step], picture: Dimensions) -> Bool {
+  every step in steps {
+    step.action is :correct(correction)
+      and correction.mask is not :nowhere
+      and is_trimmed(correction.mask, picture)
+  }
+}
+
+// All that a shorter run of corrections promises, apart from its pixels.
+spec fn is_no_worse(new: [Step], steps: [Step], picture: Dimensions) -> Bool {
+  opaque
+  new.size <= steps.size
+    and (every task: Task { work_of(task, picture, new) <= work_of(task, picture, steps) })
+    and (every line: Int { times_named(new, line) <= times_named(steps, line) })
+    and (if are_trimmed(steps, picture) { are_trimmed(new, picture) })
+    and (if is_in_order(steps) { is_in_order(new) })
+    and every original: List<Step> {
+      if comes_from(steps, original, picture) { comes_from(new, original, picture) }
+    }
+}
+
+spec fn has_same_pixels(a: [Slot], b: [Slot], picture: Dimensions) -> Bool {
+  opaque
+  is_equivalent(standing(a), standing(b), picture)
+}
+
+proof fn no_worse_twice(a: [Step], b: [Step], c: [Step], picture: Dimensions) {
+  require is_no_worse(a, b, picture), is_no_worse(b, c, picture)
+  claim is_no_worse(a, c, picture)
+}
+
+proof fn same_pixels_twice(a: [Slot], b: [Slot], c: [Slot], picture: Dimensions) {
+  require has_same_pixels(a, b, picture), has_same_pixels(b, c, picture)
+  claim has_same_pixels(a, c, picture)
+}
+
+proof fn same_pixels_both_ways(a: [Slot], b: [Slot], picture: Dimensions) {
+  require has_same_pixels(a, b, picture)
+  claim has_same_pixels(b, a, picture)
+}
+
+proof fn taking_in_is_no_worse(
+  new: [Step],
+  steps: [Step],
+  step: Step,
+  rest: [Step],
+  picture: Dimensions,
+) {
+  all = steps + [step] + rest
+
+  require takes_in(new, steps, step)
+  require every task: Task {
+    work_of(task, picture, new + rest) <= work_of(task, picture, all)
+  }
+
+  claim is_no_worse(new + rest, all, picture)
+
+  order_is_kept(new, steps, step, rest)
+  sources_are_kept(new, steps, step, picture)
+  prove new.size == steps.size
+  prove every line: Int {
+    times_named(new, line) <= times_named(steps, line) + step.lines.count_of(line)
+  }
+
+  prove if are_trimmed(steps, picture) { are_trimmed(new, picture) }
+}
+
+// Says that a slot was left out, and nothing else changed.
+spec fn is_drop(new: [Slot], slots: [Slot], at: Int) -> Bool {
+  0 <= at < slots.size
+    and slots[at].fate is :stands
+    and new == slots.with_item_at(at, Slot { ..slots[at], fate: :left_out })
+}
+
+proof fn dropping_is_safe(new: [Slot], slots: [Slot], at: Int, picture: Dimensions) {
+  require is_drop(new, slots, at)
+  claim is_no_worse(standing(new), standing(slots), picture)
+  claim if is_idle(slots[at].tabulated.change) { has_same_pixels(new, slots, picture) }
+
+  (front, step, rest) = (standing(slots[..at]), slots[at].step(), standing(slots[at + 1..]))
+  standing_splits(slots, at)
+  standing_splits(new, at)
+  prove new[..at] == slots[..at] and new[at + 1..] == slots[at + 1..]
+  corrections_keep_size([], front, picture)
+  corrections_follow_on(front, rest, picture)
+  corrections_follow_on(front + [step], rest, picture)
+  taking_in_is_no_worse(front, front, step, rest, picture)
+  if is_idle(slots[at].tabulated.change) {
+    idle_step_can_go(front, slots[at].correction(), picture)
+    rest_is_equivalent(front, front, step, slots[at].correction(), rest, picture)
+  }
+}
+
+spec fn may_join(slots: [Slot], partner: Int, at: Int, picture: Dimensions) -> Bool {
+  0 <= partner < at < slots.size
+    and slots[partner].fate is :stands
+    and slots[at].fate is :stands
+    and are_fusable(slots[partner].correction(), slots[at].correction())
+    and every between in partner + 1..at {
+      if slots[between].fate is :stands {
+        may_pass(slots[at].correction(), slots[between].step(), picture)
+      }
+    }
+}
+
+// Says that a slot joined its partner, and nothing else changed.
+spec fn is_join(new: [Slot], slots: [Slot], partner: Size, at: Int) -> Bool {
+  0 <= partner < at < slots.size
+    and new.size == slots.size
+    and (every other in 0..slots.size {
+      other == partner or other == at or new[other] == slots[other]
+    })
+    and new[at].fate == :joined(partner)
+    and new[partner].fate is :stands
+    and is_joined(new[partner].step(), slots[partner].step(), slots[at].step())
+}
+
+proof fn holds_for_standing(slots: [Slot], holds: fn(Step) -> Bool) {
+  decreases slots.size
+  require every slot in slots {
+    if slot.fate is :stands { holds(slot.step()) }
+  }
+
+  claim every step in standing(slots) { holds(step) }
+
+  if slots.last() is some(last) { holds_for_standing(slots[..slots.size - 1], holds) }
+}
+
+proof fn standing_splits_twice(slots: [Slot], partner: Int, at: Int) {
+  require 0 <= partner < at < slots.size, slots[partner].fate is :stands
+  claim standing(slots[..at])
+    == standing(slots[..partner]) + [slots[partner].step()] + standing(slots[partner + 1..at])
+
+  standing_splits(slots[..at], partner)
+  prove slots[..at][..partner] == slots[..partner]
+    and slots[..at][partner + 1..] == slots[partner + 1..at]
+}
+
+proof fn steps_join(
+  front: [Step],
+  first: Slot,
+  passed: [Step],
+  second: Slot,
+  rest: [Step],
+  both: Slot,
+  picture: Dimensions,
+) {
+  (steps, new) = (front + [first.step()] + passed, front + [both.step()] + passed)
+
+  require are_corrections(front), are_corrections(passed), are_corrections(rest)
+  require is_joined(both.step(), first.step(), second.step())
+  require every step in passed { may_pass(second.correction(), step, picture) }
+
+  claim is_equivalent(new + rest, steps + [second.step()] + rest, picture)
+  claim is_no_worse(new + rest, steps + [second.step()] + rest, picture)
+
+  corrections_keep_size([], steps, picture)
+  prove new == steps.with_item_at(front.size, both.step())
+  prove could_join(second.correction(), steps, front.size, picture)
+  joining_is_exact(
+    steps,
+    front.size,
+    first.correction(),
+    second.correction(),
+    both.tabulated.change,
+    both.step(),
+    picture,
+  )
+  rest_is_equivalent(new, steps, second.step(), second.correction(), rest, picture)
+  prove joins_at(new, steps, second.step(), front.size)
+  taking_in_is_no_worse(new, steps, second.step(), rest, picture)
+}
+
+proof fn joining_is_safe(new: [Slot], slots: [Slot], partner: Size, at: Int, picture: Dimensions) {
+  require may_join(slots, partner, at, picture), is_join(new, slots, partner, at)
+  claim is_no_worse(standing(new), standing(slots), picture)
+  claim has_same_pixels(new, slots, picture)
+
+  (front, passed, rest) = (slots[..partner], slots[partner + 1..at], slots[at + 1..])
+  prove new[..partner] == front and new[partner + 1..at] == passed and new[at + 1..] == rest
+  correction = slots[at].correction()
+  holds_for_standing(passed, step => may_pass(correction, step, picture))
+  steps_join(
+    standing(front),
+    slots[partner],
+    standing(passed),
+    slots[at],
+    standing(rest),
+    new[partner],
+    picture,
+  )
+  standing_splits(slots, at)
+  standing_splits(new, at)
+  standing_splits_twice(slots, partner, at)
+  standing_splits_twice(new, partner, at)
+}
+
+// The slots, with those that are marked left out.
+spec fn minus(slots: [Slot], marked: [Bool]) -> [Slot] {
+  opaque
+
+  claim result.size == slots.size
+  claim every at in 0..slots.size { result[at] == unless(slots[at], marked.get(at) == true) }
+
+  range_list(0, slots.size).map(at => unless(slots[at], marked.get(at) == true))
+}
+
+spec fn unless(slot: Slot, is_marked: Bool) -> Slot {
+  if is_marked and slot.fate is :stands { Slot { ..slot, fate: :left_out } } else { slot }
+}
+
+// Says that of the slots that were joined together, either all are marked or none.
+spec fn marks_whole_lookups(marked: [Bool], slots: [Slot]) -> Bool {
+  every at in 0..slots.size {
+    if slots[at].fate is :joined(partner) { marked.get(at) == marked.get(partner) }
+  }
+}
+
+// Says that `new` came of fusing the slots. The same joins would still have been safe without any
+// of the lookups that they made, which is what lets `fuse_tones` start again.
+spec fn is_fusion_of(new: [Slot], slots: [Slot], picture: Dimensions) -> Bool {
+  opaque
+  new.size == slots.size
+    and (every at in 0..slots.size { slots[at].fate is :stands or new[at].fate == slots[at].fate })
+    and is_no_worse(standing(new), standing(slots), picture)
+    and has_same_pixels(new, slots, picture)
+    and every marked: List<Bool> {
+      if marks_whole_lookups(marked, new) {
+        has_same_pixels(minus(new, marked), minus(slots, marked), picture)
+      }
+    }
+}
+
+proof fn nothing_is_lost_yet(slots: [Slot], picture: Dimensions) {
+  claim has_same_pixels(slots, slots, picture)
+    and is_no_worse(standing(slots), standing(slots), picture)
+}
+
+proof fn fusion_starts(slots: [Slot], picture: Dimensions) {
+  claim is_fusion_of(slots, slots, picture)
+
+  nothing_is_lost_yet(slots, picture)
+  prove every marked: List<Bool> {
+    has_same_pixels(minus(slots, marked), minus(slots, marked), picture)
+  } by {
+    nothing_is_lost_yet(minus(slots, marked), picture)
+  }
+}
+
+proof fn fusion_goes_on(a: [Slot], b: [Slot], c: [Slot], picture: Dimensions) {
+  require is_fusion_of(a, b, picture), is_fusion_of(b, c, picture)
+  claim is_fusion_of(a, c, picture)
+
+  no_worse_twice(standing(a), standing(b), standing(c), picture)
+  same_pixels_twice(a, b, c, picture)
+  prove every marked: List<Bool> {
+    if marks_whole_lookups(marked, a) {
+      has_same_pixels(minus(a, marked), minus(c, marked), picture)
+    }
+  } by {
+    prove marks_whole_lookups(marked, b)
+    same_pixels_twice(minus(a, marked), minus(b, marked), minus(c, marked), picture)
+  }
+}
+
+proof fn drop_is_fusion(new: [Slot], slots: [Slot], at: Int, picture: Dimensions) {
+  require is_drop(new, slots, at), is_idle(slots[at].tabulated.change)
+  claim is_fusion_of(new, slots, picture)
+
+  dropping_is_safe(new, slots, at, picture)
+  prove every marked: List<Bool> {
+    has_same_pixels(minus(new, marked), minus(slots, marked), picture)
+  } by {
+    if marked.get(at) == true {
+      same_slots_stand(minus(new, marked), minus(slots, marked), picture)
+    } else {
+      dropping_is_safe(minus(new, marked), minus(slots, marked), at, picture)
+    }
+  }
+}
+
+proof fn join_is_fusion(new: [Slot], slots: [Slot], partner: Size, at: Int, picture: Dimensions) {
+  require may_join(slots, partner, at, picture), is_join(new, slots, partner, at)
+  claim is_fusion_of(new, slots, picture)
+
+  joining_is_safe(new, slots, partner, at, picture)
+  prove every marked: List<Bool> {
+    if marks_whole_lookups(marked, new) {
+      has_same_pixels(minus(new, marked), minus(slots, marked), picture)
+    }
+  } by {
+    prove marked.get(at) == marked.get(partner)
+    if marked.get(at) == true {
+      same_slots_stand(minus(new, marked), minus(slots, marked), picture)
+    } else {
+      joining_is_safe(minus(new, marked), minus(slots, marked), partner, at, picture)
+    }
+  }
+}
+
+proof fn same_slots_stand(a: [Slot], b: [Slot], picture: Dimensions) {
+  decreases a.size
+  require a.size == b.size
+  require every at in 0..a.size {
+    a[at] == b[at] or (a[at].fate is not :stands and b[at].fate is not :stands)
+  }
+
+  claim standing(a) == standing(b)
+  claim has_same_pixels(a, b, picture)
+
+  if a.size > 0 { same_slots_stand(a[..a.size - 1], b[..a.size - 1], picture) }
+  prove standing(a) == standing(b)
+}
+
+proof fn leaving_out_is_no_worse(slots: [Slot], marked: [Bool], picture: Dimensions) {
+  decreases marked.size
+  require marked.size <= slots.size
+  claim is_no_worse(standing(minus(slots, marked)), standing(slots), picture)
+
+  if marked.last() is some(last) {
+    (at, fewer) = (marked.size - 1, marked[..marked.size - 1])
+    leaving_out_is_no_worse(slots, fewer, picture)
+    if last and slots[at].fate is :stands {
+      dropping_is_safe(minus(slots, marked), minus(slots, fewer), at, picture)
+      no_worse_twice(
+        standing(minus(slots, marked)),
+        standing(minus(slots, fewer)),
+        standing(slots),
+        picture,
+      )
+    } else {
+      same_slots_stand(minus(slots, marked), minus(slots, fewer), picture)
+    }
+  } else {
+    same_slots_stand(minus(slots, marked), slots, picture)
+    nothing_is_lost_yet(slots, picture)
+  }
+}
+
+// The corrections that fusing left out can be deleted from the start, and no pixel changes.
+proof fn starting_again_is_exact(
+  attempt: [Slot],
+  slots: [Slot],
+  marked: List<Bool>,
+  picture: Dimensions,
+) {
+  require is_fusion_of(attempt, slots, picture), marks_whole_lookups(marked, attempt)
+  require every at in 0..attempt.size {
+    if attempt[at].fate is :stands { marked.get(at) != true }
+  }
+
+  claim has_same_pixels(minus(slots, marked), slots, picture)
+
+  same_slots_stand(minus(attempt, marked), attempt, picture)
+  same_pixels_twice(minus(attempt, marked), attempt, slots, picture)
+  same_pixels_both_ways(minus(attempt, marked), minus(slots, marked), picture)
+  same_pixels_twice(minus(slots, marked), minus(attempt, marked), slots, picture)
+}
+
+// Says that no slot stands from `from` on, above the one at `at`, that has its mask.
+spec fn is_alone_from(slots: [Slot], from: Int, at: Int) -> Bool {
+  0 <= from <= at < slots.size and every other in from..at {
+    slots[other].fate is not :stands or slots[other].mask != slots[at].mask
+  }
+}
+
+// Says that a slot can neither join nor pass another, and has no partner before it comes to that.
+spec fn is_behind(slots: [Slot], obstacle: Int, at: Int, picture: Dimensions) -> Bool {
+  0 <= obstacle
+    and is_alone_from(slots, obstacle + 1, at)
+    and slots[obstacle].fate is :stands
+    and stops(slots[obstacle], slots[at], picture)
+}
+
+spec fn stops(obstacle: Slot, slot: Slot, picture: Dimensions) -> Bool {
+  opaque
+  not are_fusable(obstacle.correction(), slot.correction())
+    and not may_pass(slot.correction(), obstacle.step(), picture)
+}
+
+spec fn has_other_mask(step: Step, mask: Mask) -> Bool {
+  step.action is :correct(correction) and correction.mask != mask
+}
+
+spec fn is_settled(slots: [Slot], at: Int, picture: Dimensions) -> Bool {
+  0 <= at < slots.size
+    and if slots[at].fate is :stands {
+      not is_idle(slots[at].tabulated.change)
+        and not has_partner(slots[at].correction(), standing(slots[..at]), picture)
+    }
+}
+
+proof fn first_has_no_partner(slots: [Slot], at: Int, picture: Dimensions) {
+  require is_alone_from(slots, 0, at)
+  claim not has_partner(slots[at].correction(), standing(slots[..at]), picture)
+
+  mask = slots[at].mask
+  holds_for_standing(slots[..at], step => has_other_mask(step, mask))
+}
+
+proof fn held_has_no_partner(slots: [Slot], obstacle: Int, at: Int, picture: Dimensions) {
+  require is_behind(slots, obstacle, at, picture)
+  claim not has_partner(slots[at].correction(), standing(slots[..at]), picture)
+
+  standing_splits_twice(slots, obstacle, at)
+  mask = slots[at].mask
+  holds_for_standing(slots[obstacle + 1..at], step => has_other_mask(step, mask))
+  prove standing(slots[..at])[standing(slots[..obstacle]).size] == slots[obstacle].step()
+}
+
+proof fn settled_slots_are_fused(slots: [Slot], count: Int, picture: Dimensions) {
+  decreases count
+  require 0 <= count <= slots.size, every at in 0..count { is_settled(slots, at, picture) }
+  claim is_fused(standing(slots[..count]), picture)
+
+  if count > 0 {
+    settled_slots_are_fused(slots, count - 1, picture)
+    prove is_settled(slots, count - 1, picture)
+  }
+}
+
+// Says that `above` has just the slots above `at` that stand, in order.
+spec fn lists_standing(above: [Size], slots: [Slot], at: Int) -> Bool {
+  at <= slots.size
+    and (every other in above { other < at and slots[other].fate is :stands })
+    and (every later in 0..above.size, place in 0..later { above[place] < above[later] })
+    and every other in 0..at {
+      if slots[other].fate is :stands {
+        any place in 0..above.size { above[place] == other }
+      }
+    }
+}
+
+spec fn joins_go_up(slots: [Slot]) -> Bool {
+  every at in 0..slots.size {
+    if slots[at].fate is :joined(partner) { partner < at }
+  }
+}
+
+// The crop, turn or flip at the top of a recipe, if it has one.
+spec fn geometry_of(steps: [Step]) -> [Step] {
+  if steps.first() is some(first) and first.action is :remap(_) { [first] } else { [] }
+}
+
+proof fn geometry_changes_nothing(front: [Step], steps: [Step], picture: Dimensions) {
+  require front.size <= 1, every step in front { step.action is :remap(_) }
+  claim is_in_order(front + steps) == is_in_order(steps)
+  claim if is_fused(steps, picture) { is_fused(front + steps, picture) }
+}
+
+spec fn count_standing(slots: [Slot]) -> Int { slots.count(slot => slot.fate is :stands) }
