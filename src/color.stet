@@ -240,13 +240,7 @@ inline fn table_of(answer: fn(u8) -> u8) -> Table {
   claim every level: u8 { result[level] == answer(level) }
 
   var table: Table = [0; 256]
-  for level in 0..256 {
-    invariant every done: u8 {
-      if done < level { table[done] == answer(done) }
-    }
-
-    table[level] = answer(u8(level))
-  }
+  for level in 0..256 { table[level] = answer(u8(level)) }
 
   table
 }

@@ -23,8 +23,7 @@ fn slots_of(steps: [Step]) -> List<Slot> {
   claim steps == geometry_of(steps) + standing(result) and joins_go_up(result)
 
   var slots = List<Slot>(), known = Map<Change, Frozen<Tabulated>>()
-  for at, step in steps {
-    invariant steps[..at] == geometry_of(steps[..at]) + standing(slots) and joins_go_up(slots)
+  for step in steps {
     invariant every key, value in known { value.change == key }
 
     :correct(Correction { change, mask }) = step.action else continue
@@ -263,7 +262,6 @@ fn fused(slots: List<Slot>, picture: Dimensions) -> List<Slot> {
   var fusion = Fusion(slots, picture)
   proof fusion_starts(slots, picture)
   loop {
-    invariant fusion.picture == picture and fusion.slots.size == slots.size
     invariant is_fusion_of(fusion.slots, slots, picture)
     decreases slots.size - fusion.now
 
@@ -273,8 +271,9 @@ fn fused(slots: List<Slot>, picture: Dimensions) -> List<Slot> {
       invariant fusion.picture == picture
         and fusion.slots.size == slots.size
         and fusion.now >= start
-      invariant is_fusion_of(fusion.slots, slots, picture)
-        and lists_standing(above, fusion.slots, at)
+
+      // Each correction is shown just those that still stand above it.
+      invariant lists_standing(above, fusion.slots, at)
       invariant if fusion.now == start {
         every done in 0..at { is_settled(fusion.slots, done, picture) }
       }
@@ -300,9 +299,7 @@ fn with_slots(recipe: Recipe, slots: [Slot]) -> Recipe {
 
   var shorter = Recipe(recipe.scan_size)
   if recipe.steps.first() is some(first) and first.action is :remap(_) { shorter.add(first) }
-  for at, slot in slots {
-    invariant shorter.steps == geometry_of(recipe.steps) + standing(slots[..at])
-
+  for slot in slots {
     if slot.fate is :stands { shorter.add(slot.step()) }
   }
 
@@ -318,9 +315,7 @@ fn are_left_out(slots: [Slot]) -> List<Bool> {
   }
 
   var answers = List<Bool>()
-  for at, slot in slots {
-    invariant answers.size == at and marks_whole_lookups(answers, slots[..at])
-
+  for slot in slots {
     answers.push(match slot.fate {
       :stands => false
       :joined(partner) => answers[partner]
@@ -339,12 +334,6 @@ fn leave_out_marked(edit slots: [Slot], marked: [Bool]) -> Bool {
 
   var did_any_stand = false
   for at, edit slot in slots {
-    invariant slots.size == marked.size and every other in 0..slots.size {
-      slots[other] == unless((old slots)[other], other < at and marked[other])
-    }
-
-    invariant count_standing(slots) + Int(did_any_stand) <= count_standing(old slots)
-
     if marked[at] and slot.fate is :stands {
       slot.fate = :left_out
       did_any_stand = true
@@ -363,7 +352,8 @@ fn fused_without_left_out(take slots: List<Slot>, picture: Dimensions) -> List<S
 
   spec all = slots
   loop {
-    invariant joins_go_up(slots) and has_same_pixels(slots, all, picture)
+    // The slots that are left do all that the whole set did, even before they're fused.
+    invariant has_same_pixels(slots, all, picture)
     invariant is_no_worse(standing(slots), standing(all), picture)
     decreases count_standing(slots)
 
@@ -372,14 +362,11 @@ fn fused_without_left_out(take slots: List<Slot>, picture: Dimensions) -> List<S
     left_out = are_left_out(attempt)
     if not leave_out_marked(edit slots, left_out) {
       proof same_pixels_twice(attempt, before, all, picture)
-      proof no_worse_twice(standing(attempt), standing(before), standing(all), picture)
       return attempt
     }
 
     proof starting_again_is_exact(attempt, before, left_out, picture)
     proof leaving_out_is_no_worse(before, left_out, picture)
-    proof same_pixels_twice(slots, before, all, picture)
-    proof no_worse_twice(standing(slots), standing(before), standing(all), picture)
   }
 }
 

@@ -187,9 +187,7 @@ proof fn neighbors_join(
     apart = changes_at(front, x, y) + dose_at(first, x, y) + dose_at(second, x, y)
     act_alike(changes_at(front, x, y) + dose_at(joined, x, y), apart)
   } by {
-    tone_comes_last(changes_at(front, x, y), joined, x, y)
     tone_comes_last(changes_at(front, x, y), first, x, y)
-    tone_comes_last(changes_at(front, x, y) + dose_at(first, x, y), second, x, y)
   }
 }
 
@@ -283,11 +281,4 @@ proof fn alike_runs_end_alike(a: [Dose], b: [Dose], rest: [Dose]) {
 proof fn idle_step_can_go(steps: [Step], correction: Correction, picture: Dimensions) {
   require is_idle(correction.change)
   claim stands_for(steps, steps, correction, picture)
-
-  color.idle_at_any_strength(correction.change)
-  prove every x: Int, y: Int {
-    act_alike(changes_at(steps, x, y), changes_at(steps, x, y) + dose_at(correction, x, y))
-  } by {
-    tone_comes_last(changes_at(steps, x, y), correction, x, y)
-  }
 }

@@ -9,13 +9,6 @@ spec fn standing(slots: [Slot]) -> [Step] {
   if last.fate is :stands { earlier + [last.step()] } else { earlier }
 }
 
-proof fn standing_adds_up(a: [Slot], b: [Slot]) {
-  decreases b.size
-  claim standing(a + b) == standing(a) + standing(b)
-
-  if b.last() is some(last) { standing_adds_up(a, b[..b.size - 1]) }
-}
-
 proof fn standing_splits(slots: [Slot], at: Int) {
   require 0 <= at < slots.size
   claim standing(slots)
@@ -24,8 +17,6 @@ proof fn standing_splits(slots: [Slot], at: Int) {
     } else {
       standing(slots[..at]) + standing(slots[at + 1..])
     }
-
-  standing_adds_up(slots[..at + 1], slots[at + 1..])
 }
 
 spec fn are_trimmed(steps: [Step], picture: Dimensions) -> Bool {
@@ -52,11 +43,6 @@ spec fn is_no_worse(new: [Step], steps: [Step], picture: Dimensions) -> Bool {
 spec fn has_same_pixels(a: [Slot], b: [Slot], picture: Dimensions) -> Bool {
   opaque
   is_equivalent(standing(a), standing(b), picture)
-}
-
-proof fn no_worse_twice(a: [Step], b: [Step], c: [Step], picture: Dimensions) {
-  require is_no_worse(a, b, picture), is_no_worse(b, c, picture)
-  claim is_no_worse(a, c, picture)
 }
 
 proof fn same_pixels_twice(a: [Slot], b: [Slot], c: [Slot], picture: Dimensions) {
@@ -87,12 +73,6 @@ proof fn taking_in_is_no_worse(
 
   order_is_kept(new, steps, step, rest)
   sources_are_kept(new, steps, step, picture)
-  prove new.size == steps.size
-  prove every line: Int {
-    times_named(new, line) <= times_named(steps, line) + step.lines.count_of(line)
-  }
-
-  prove if are_trimmed(steps, picture) { are_trimmed(new, picture) }
 }
 
 // Says that a slot was left out, and nothing else changed.
@@ -108,9 +88,7 @@ proof fn dropping_is_safe(new: [Slot], slots: [Slot], at: Int, picture: Dimensio
   claim if is_idle(slots[at].tabulated.change) { has_same_pixels(new, slots, picture) }
 
   (front, step, rest) = (standing(slots[..at]), slots[at].step(), standing(slots[at + 1..]))
-  standing_splits(slots, at)
   standing_splits(new, at)
-  prove new[..at] == slots[..at] and new[at + 1..] == slots[at + 1..]
   corrections_keep_size([], front, picture)
   corrections_follow_on(front, rest, picture)
   corrections_follow_on(front + [step], rest, picture)
@@ -160,10 +138,6 @@ proof fn standing_splits_twice(slots: [Slot], partner: Int, at: Int) {
   require 0 <= partner < at < slots.size, slots[partner].fate is :stands
   claim standing(slots[..at])
     == standing(slots[..partner]) + [slots[partner].step()] + standing(slots[partner + 1..at])
-
-  standing_splits(slots[..at], partner)
-  prove slots[..at][..partner] == slots[..partner]
-    and slots[..at][partner + 1..] == slots[partner + 1..at]
 }
 
 proof fn steps_join(
@@ -185,8 +159,6 @@ proof fn steps_join(
   claim is_no_worse(new + rest, steps + [second.step()] + rest, picture)
 
   corrections_keep_size([], steps, picture)
-  prove new == steps.with_item_at(front.size, both.step())
-  prove could_join(second.correction(), steps, front.size, picture)
   joining_is_exact(
     steps,
     front.size,
@@ -220,7 +192,6 @@ proof fn joining_is_safe(new: [Slot], slots: [Slot], partner: Size, at: Int, pic
     picture,
   )
   standing_splits(slots, at)
-  standing_splits(new, at)
   standing_splits_twice(slots, partner, at)
   standing_splits_twice(new, partner, at)
 }
@@ -261,35 +232,19 @@ spec fn is_fusion_of(new: [Slot], slots: [Slot], picture: Dimensions) -> Bool {
     }
 }
 
-proof fn nothing_is_lost_yet(slots: [Slot], picture: Dimensions) {
-  claim has_same_pixels(slots, slots, picture)
-    and is_no_worse(standing(slots), standing(slots), picture)
-}
-
 proof fn fusion_starts(slots: [Slot], picture: Dimensions) {
   claim is_fusion_of(slots, slots, picture)
-
-  nothing_is_lost_yet(slots, picture)
-  prove every marked: List<Bool> {
-    has_same_pixels(minus(slots, marked), minus(slots, marked), picture)
-  } by {
-    nothing_is_lost_yet(minus(slots, marked), picture)
-  }
 }
 
 proof fn fusion_goes_on(a: [Slot], b: [Slot], c: [Slot], picture: Dimensions) {
   require is_fusion_of(a, b, picture), is_fusion_of(b, c, picture)
   claim is_fusion_of(a, c, picture)
 
-  no_worse_twice(standing(a), standing(b), standing(c), picture)
   same_pixels_twice(a, b, c, picture)
   prove every marked: List<Bool> {
     if marks_whole_lookups(marked, a) {
       has_same_pixels(minus(a, marked), minus(c, marked), picture)
     }
-  } by {
-    prove marks_whole_lookups(marked, b)
-    same_pixels_twice(minus(a, marked), minus(b, marked), minus(c, marked), picture)
   }
 }
 
@@ -319,7 +274,6 @@ proof fn join_is_fusion(new: [Slot], slots: [Slot], partner: Size, at: Int, pict
       has_same_pixels(minus(new, marked), minus(slots, marked), picture)
     }
   } by {
-    prove marked.get(at) == marked.get(partner)
     if marked.get(at) == true {
       same_slots_stand(minus(new, marked), minus(slots, marked), picture)
     } else {
@@ -339,7 +293,6 @@ proof fn same_slots_stand(a: [Slot], b: [Slot], picture: Dimensions) {
   claim has_same_pixels(a, b, picture)
 
   if a.size > 0 { same_slots_stand(a[..a.size - 1], b[..a.size - 1], picture) }
-  prove standing(a) == standing(b)
 }
 
 proof fn leaving_out_is_no_worse(slots: [Slot], marked: [Bool], picture: Dimensions) {
@@ -352,18 +305,9 @@ proof fn leaving_out_is_no_worse(slots: [Slot], marked: [Bool], picture: Dimensi
     leaving_out_is_no_worse(slots, fewer, picture)
     if last and slots[at].fate is :stands {
       dropping_is_safe(minus(slots, marked), minus(slots, fewer), at, picture)
-      no_worse_twice(
-        standing(minus(slots, marked)),
-        standing(minus(slots, fewer)),
-        standing(slots),
-        picture,
-      )
     } else {
       same_slots_stand(minus(slots, marked), minus(slots, fewer), picture)
     }
-  } else {
-    same_slots_stand(minus(slots, marked), slots, picture)
-    nothing_is_lost_yet(slots, picture)
   }
 }
 
@@ -381,10 +325,8 @@ proof fn starting_again_is_exact(
 
   claim has_same_pixels(minus(slots, marked), slots, picture)
 
-  same_slots_stand(minus(attempt, marked), attempt, picture)
   same_pixels_twice(minus(attempt, marked), attempt, slots, picture)
   same_pixels_both_ways(minus(attempt, marked), minus(slots, marked), picture)
-  same_pixels_twice(minus(slots, marked), minus(attempt, marked), slots, picture)
 }
 
 // Says that no slot stands from `from` on, above the one at `at`, that has its mask.
@@ -435,7 +377,6 @@ proof fn held_has_no_partner(slots: [Slot], obstacle: Int, at: Int, picture: Dim
   standing_splits_twice(slots, obstacle, at)
   mask = slots[at].mask
   holds_for_standing(slots[obstacle + 1..at], step => has_other_mask(step, mask))
-  prove standing(slots[..at])[standing(slots[..obstacle]).size] == slots[obstacle].step()
 }
 
 proof fn settled_slots_are_fused(slots: [Slot], count: Int, picture: Dimensions) {
@@ -443,10 +384,7 @@ proof fn settled_slots_are_fused(slots: [Slot], count: Int, picture: Dimensions)
   require 0 <= count <= slots.size, every at in 0..count { is_settled(slots, at, picture) }
   claim is_fused(standing(slots[..count]), picture)
 
-  if count > 0 {
-    settled_slots_are_fused(slots, count - 1, picture)
-    prove is_settled(slots, count - 1, picture)
-  }
+  if count > 0 { settled_slots_are_fused(slots, count - 1, picture) }
 }
 
 // Says that `above` has just the slots above `at` that stand, in order.
