@@ -41,7 +41,6 @@
   rule. That keeps apart a few that would happen to be safe, such as two faint fades on one channel.
 - A fused lookup stands where its first step stood, and names its lines in rising order.
 - Repairs that an overlap kept apart still join if later fusing clears their way.
-- 2,000 spots, repaired in two passes, shorten within a couple of seconds.
 - Going down the recipe, a tone change with a soft mask joins the neighbor or fused lookup before it
   only if no channel is changed by both. So two soft `invert`s stay apart.
 - A tone change "changes" a channel if, without its mask, it would move at least one of that
@@ -50,7 +49,6 @@
   `gain 1` are one lookup that names both lines. That goes for one that has lost its soft mask too.
   One that keeps its soft mask is left out, and listed as having no effect.
 - A tone change that joins no other keeps its kind and its numbers, though tables are renamed.
-  On a large scan, it's applied about as quickly as a lookup with the same mask.
 - Mixes are never combined, since each one rounds and clips.
 - Tone changes that together leave every level alone are left out, and so is geometry that cancels.
   That geometry is listed apart from what has no effect, since deleting it could move a mask.
@@ -63,8 +61,8 @@
 - `compare` reports a scan that's unreadable or doesn't fit the recipe, and goes on with the album.
   A mistake in the recipe stops it, at the first scan that can be read. A crop or a `size` line that
   no scan could fit is a mistake.
-- `compare` only shortens the recipe again if a scan's size differs from the last one that it
-  compared. Its memory doesn't grow with the album.
+- `compare` keeps the recipes for just the last size that it compared, even past a bad scan. Its
+  memory doesn't grow with the album.
 - A picture's sides are at most 1,000,000,000 pixels, so that ellipses are exact. A file holds one
   picture, whose highest level is 255. A gray scan is read and written as color.
 - A plain scan needn't end with a blank, so one that's cut off inside its last level is still read.

@@ -98,12 +98,23 @@ one for lines 1 and 3, and then one for lines 2 and 4:
 - The lookup stands where the earlier step stood, and names all its lines. Repairs that together
   leave every level alone are left out, and listed as having no effect.
 - A mix, a tone change of the whole picture or one with an `outside` mask keeps two repairs apart.
-  Geometry doesn't, and nor do steps that were left out.
+  Geometry doesn't, and nor do steps that were left out: comment out all the lines that are listed
+  as having no effect, and you get the same steps.
 - **Where spots overlap, their order can matter,** and no pixel may change. So a repair only goes
   back past one that shares a kept pixel with it if no channel is changed by both, or if neither
   fades where their frames overlap and both orders give the same levels, as `brightness 10` and
   `brightness 20` do. If later fusing clears its way, it joins then. To be sure that overlapping
   spots fuse, finish one before you start the next.
+
+## How long it takes
+- 2,000 spots in two passes shorten within a couple of seconds, even if they overlap. The slowest
+  kind found is two nests of large ellipses that all nearly touch, at about 1.6 seconds.
+- **Larger piles stay slow.** A repair is checked against each one that it goes back past, so the
+  time grows with the square of the number of spots. If they all overlap one another, 2,000 spots in
+  ten passes take about 2 seconds, and 10,000 in two passes about 16. A scratch of 10,000 takes 1.
+- If any tone changes are left out, the rest are fused again without them, which can double that.
+- On a large scan, a lone tone change is applied about as quickly as a lookup with the same mask.
+- `compare` only shortens again when the size changes, so list scans of one size together.
 
 ## What's proved
 These hold for every recipe and scan, once they've been read.
@@ -137,6 +148,8 @@ These hold for every recipe and scan, once they've been read.
 - Each correction does to each kept pixel just what the lines that it names did, one after another.
   It names them in rising order, and the corrections keep the order of their first lines.
 
+**Albums.** `compare` never shortens the recipe twice in a row for the same size.
+
 **Crashes.** As long as memory lasts, no recipe's text or scan's bytes can crash the code that reads
 them. Shortening a recipe and applying it always finish without a crash, unless a count of work
 reaches 2^63, which would take centuries. Nothing is proved about how long they take.
@@ -152,13 +165,13 @@ its command line, and write none.
 - `gamma`, for each level on both sides of every gamma at which its answer changes.
 - What a recipe's text and a picture's bytes mean, including the weights of `grayscale` and each
   step's line number. Which recipes and scans are refused, and the exit codes.
-- That the lines that are listed as having "no effect" can be deleted, and which step, if any, names
-  a line that changes nothing.
+- That the lines that are listed as having "no effect" can be deleted from your recipe, which then
+  gives the same steps. Which step, if any, names a line that changes nothing.
 - That tone changes are joined from the top down, and no more of them than the rules above allow.
   One that joins no other keeps its kind and its numbers.
 - That soft masks are printed with their feather and whole frame.
-- That 2,000 spots in two passes shorten within 2 seconds, if no two share a pixel. Spots that
-  overlap can take over a minute, as REVIEWS.md shows.
+- That 2,000 spots in two passes shorten within 2 seconds, apart or in seven overlapping layouts,
+  and that lone tone changes are as quick as lookups. The other times above were measured by hand.
 - The printed notes and tables, with their sums, percentages and album totals.
 - That an album doesn't hold on to the pixels or the recipes of the scans that it has finished.
 

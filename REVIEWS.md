@@ -1,5 +1,9 @@
 # Reviews
 
+Since these two reviews, both bugs have been fixed, and so have the slow overlaps, the slow lone tone
+change and the step that vanished into a comment. The owner chose to leave the other points as they
+are.
+
 ## 2027-01-08, at a296cb6
 One bug, in speed. I found no wrong pixel, wrong line note, panic or lost data.
 

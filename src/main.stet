@@ -115,6 +115,8 @@ fn compare(recipe_file: cli.File, scans: Scans) -> u8 {
     not (last Versions.new returned previous and previous.original.scan_size == recipe.scan_size)
   }
 
+  claim never uses optimizer.shorten except [Versions.new]
+
   source = read_recipe(recipe_file)
   var printed = Set<Dimensions>(), latest: Versions? = none
   var total = Costs {}, compared = 0, exit_code: u8 = 0
