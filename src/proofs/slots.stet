@@ -325,8 +325,13 @@ proof fn starting_again_is_exact(
 
   claim has_same_pixels(minus(slots, marked), slots, picture)
 
+  // No marked slot stands in the attempt, so it loses nothing.
+  same_slots_stand(minus(attempt, marked), attempt, picture)
   same_pixels_twice(minus(attempt, marked), attempt, slots, picture)
+
+  // And the unmarked slots could have made the same joins by themselves.
   same_pixels_both_ways(minus(attempt, marked), minus(slots, marked), picture)
+  same_pixels_twice(minus(slots, marked), minus(attempt, marked), slots, picture)
 }
 
 // Says that no slot stands from `from` on, above the one at `at`, that has its mask.
