@@ -1,10 +1,5 @@
 # Notes
 
-## Open questions about the spec
-- **Should a comment that isn't UTF-8 be accepted?** The ticket on five faults says that other
-  comments, "in any encoding", are read as today. But a recipe that isn't UTF-8, such as one with a
-  Latin-1 `é` in a comment, has always been refused with "it isn't UTF-8 text". It still is.
-
 ## Rules that must always hold
 1. The shorter recipe gives me exactly the pixels that my own does, with each step's rounding and
    clipping.
@@ -54,6 +49,7 @@
   That geometry is listed apart from what has no effect, since deleting it could move a mask.
 - A recipe's lines end with LF, CR LF or CR. A comment that could hide a step is reported before
   any other mistake, since what it hides may be their cause.
+- A recipe that isn't UTF-8 is refused, even if that's only in a comment.
 - A crop has to fit inside the picture. It's never trimmed to fit.
 - Work counts a pixel once for each step that moves, tones or mixes it, and once for each mask that's
   tested on it, whatever its feather. It's toned or mixed if its strength is above 0. An `inside`
