@@ -420,6 +420,98 @@ test "steps that are left out don't keep a soft spot's repairs apart" with scena
   })
 }
 
+test "turns that cancel still move a mask, and a factor loses its exponent" with scenarios {
+  steps = "turn right\ngain 1.5e0 inside ellipse 1 2 3 4\nturn left\ncontrast 1\n"
+  with_tool(() => {
+    expect shortened(steps) == printing([
+      "# Shortened from 4 steps to 1.",
+      "# Left out, with no effect on the result: line 4.",
+      "# Left out, as geometry that cancels once any masks are moved: lines 1, 3.",
+      "size 8 6",
+      "gain 1.5 inside ellipse 2 2 4 3                         # line 2",
+    ])
+  })
+}
+
+test "a repair that an overlap holds back is still joined by the next on its spot" with scenarios {
+  steps = """
+    brightness 10 inside rect 0 0 3 3
+    invert inside rect 2 2 3 3
+    brightness 20 inside rect 0 0 3 3
+    gain 2 inside rect 5 0 2 2
+    brightness 5 inside rect 0 0 3 3
+    """
+  with_tool(() => {
+    expect shortened(steps) == printing([
+      "# Shortened from 5 steps to 4.",
+      "size 8 6",
+      "brightness 10 inside rect 0 0 3 3                       # line 1",
+      "invert inside rect 2 2 3 3                              # line 2",
+      "lookup t1 inside rect 0 0 3 3                           # lines 3, 5",
+      "gain 2 inside rect 5 0 2 2                              # line 4",
+      "",
+      "table t1 25..255 255*25",
+    ])
+  })
+}
+
+test "apply follows a recipe's own tables, among other steps" with scenarios {
+  steps = """
+    size 2 1
+    lookup negative same cap
+    levels 10 210 on green
+    mix 0 0 1  0 1 0  0.5 0 0
+    turn left
+    table negative 255..0
+    table same 0..255
+    table cap 0..100
+      100*155
+    """
+  with_tool(() => {
+    expect applied(steps, "P3 2 1 255 0 110 200 54 30 7\n")
+      == printing(["P3\n1 2\n255", "7 26 101", "100 128 128"])
+  })
+}
+
+test "an empty recipe is valid, and so is a plain scan that's cut in its last level"
+    with scenarios {
+  with_tool(() => {
+    expect applied("", "P2 2 1 255 10 20") == printing(["P3\n2 1\n255", "10 10 10  20 20 20"])
+  })
+}
+
+test "two printed recipes can't be joined if both have tables" with scenarios {
+  first = "size 8 6\nlookup t1\ntable t1 255..0\n"
+  second = "size 8 6\nlookup t1\ntable t1 25..255 255*25\n"
+  with_tool(() => {
+    expect shortened(first + second)
+      == refusal("soft.recipe:6: expected a name that no other table has, but found 't1'")
+  })
+}
+
+test "compare refuses a scan that isn't the size that the recipe names" with scenarios {
+  with_tool(() => {
+    write_file("sized", "size 8 6\ninvert\n")
+    write_file("small.pgm", "P2 2 1 255 10 205\n")
+    expect run_command("compare sized small.pgm")
+      == refusal("small.pgm: sized:1: the recipe is for 8 x 6, but the picture is 2 x 1")
+  })
+}
+
+test "a scan with 16 bits to a level is refused" with scenarios {
+  with_tool(() => {
+    expect applied("invert\n", "P2 2 1 65535 10 40000\n")
+      == refusal("scan: its highest level must be 255")
+  })
+}
+
+test "a recipe that isn't UTF-8 is refused, even if that's only in a comment" with scenarios {
+  with_tool(() => {
+    write_file("latin1", concat(["invert # caf", [0xe9]]))
+    expect run_command("shorten latin1 8 6") == refusal("latin1: it isn't UTF-8 text")
+  })
+}
+
 test "a wrong feather is refused with its line" with scenarios {
   with_tool(() => {
     expect shortened("invert\nbrightness 10 feather 2\n")
