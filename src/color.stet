@@ -324,7 +324,7 @@ pub spec fn is_idle(change: Change) -> Bool {
   change is not :mix(_) and every pixel: Pixel { change.apply(pixel) == pixel }
 }
 
-pub fn Tabulated.is_neutral_tone(self) -> Bool {
+pub fn Tabulated.is_idle(self) -> Bool {
   claim result == is_idle(@change)
 
   @change.is_tone() and not (@alters_red or @alters_green or @alters_blue)

@@ -8,6 +8,12 @@ data Slot { tabulated: Frozen<Tabulated>, mask: Mask, lines: List<Int>, fate: Fa
 
 fn Slot.is_tone(self) -> Bool { @tabulated.change.is_tone() }
 
+fn Slot.is_idle(self) -> Bool { @tabulated.is_idle() }
+
+// An idle tone change still joins its partner, whose lookup then names its line. But one with a
+// soft mask is left out without looking for a partner.
+fn Slot.is_left_out_at_once(self) -> Bool { @is_idle() and @mask.is_soft() }
+
 fn Slot.correction(self) -> Correction { Correction { change: @tabulated.change, mask: @mask } }
 
 fn Slot.step(self) -> Step { Step { action: :correct(@correction()), lines: @lines } }
@@ -174,7 +180,7 @@ fn Fusion.is_still_held(self, at: Size) -> Bool {
   }
 }
 
-fn Fusion.leave_out(edit self, at: Size) {
+fn Fusion.leave_out_idle(edit self, at: Size) {
   proved require at < @slots.size, @slots[at].fate is :stands, is_idle(@slots[at].tabulated.change)
   claim is_drop(@slots, old @slots, at) and is_fusion_of(@slots, old @slots, @picture)
   claim @now > old @now
@@ -235,18 +241,17 @@ fn Fusion.visit(edit self, at: Size, edit above: List<Size>) {
 
   spec before = @slots
   proof fusion_starts(before, @picture)
-  is_neutral = @slots[at].tabulated.is_neutral_tone()
-
-  // With any mask but a soft one, a neutral tone change joins its partner, if it has one.
-  if not (is_neutral and @slots[at].mask.is_soft()) and @find_partner(at, above) is some(place) {
+  if @slots[at].is_left_out_at_once() {
+    @leave_out_idle(at)
+  } else if @find_partner(at, above) is some(place) {
     @join(above[place], at)
-    if @slots[above[place]].tabulated.is_neutral_tone() {
+    if @slots[above[place]].is_idle() {
       spec joined = @slots
-      @leave_out(above.remove(place))
+      @leave_out_idle(above.remove(place))
       proof fusion_goes_on(@slots, joined, before, @picture)
     }
-  } else if is_neutral {
-    @leave_out(at)
+  } else if @slots[at].is_idle() {
+    @leave_out_idle(at)
   } else {
     above.push(at)
   }
@@ -254,7 +259,7 @@ fn Fusion.visit(edit self, at: Size, edit above: List<Size>) {
 
 // Goes down the slots, and fuses each tone change that can join an earlier one. That can clear the
 // way for a repair that an overlap held back, so it's done until none joins.
-fn fused(slots: List<Slot>, picture: Dimensions) -> List<Slot> {
+fn join_until_settled(slots: List<Slot>, picture: Dimensions) -> List<Slot> {
   proved require joins_go_up(slots)
   claim result.size == slots.size and joins_go_up(result)
   claim is_fusion_of(result, slots, picture) and is_fused(standing(result), picture)
@@ -307,7 +312,7 @@ fn with_slots(recipe: Recipe, slots: [Slot]) -> Recipe {
 }
 
 // Whether each slot was left out, by itself or as part of the one that it joined.
-fn are_left_out(slots: [Slot]) -> List<Bool> {
+fn which_had_no_effect(slots: [Slot]) -> List<Bool> {
   proved require joins_go_up(slots)
   claim result.size == slots.size and marks_whole_lookups(result, slots)
   claim every at in 0..slots.size {
@@ -326,10 +331,10 @@ fn are_left_out(slots: [Slot]) -> List<Bool> {
   answers
 }
 
-// Leaves out the slots that are marked, and returns whether any of them still stood.
-fn leave_out_marked(edit slots: [Slot], marked: [Bool]) -> Bool {
+// Keeps the marked slots out of the next attempt, and returns whether any of them still stood.
+fn withdraw(edit slots: [Slot], marked: [Bool]) -> Bool {
   proved require marked.size == slots.size
-  claim slots == minus(old slots, marked)
+  claim slots == withdrawn(old slots, marked)
   claim if result { count_standing(slots) < count_standing(old slots) }
 
   var did_any_stand = false
@@ -345,7 +350,7 @@ fn leave_out_marked(edit slots: [Slot], marked: [Bool]) -> Bool {
 
 // Repairs that cancel may first have held another back, until a later one joined it. So whenever
 // some are left out, this starts again without them.
-fn fused_without_left_out(take slots: List<Slot>, picture: Dimensions) -> List<Slot> {
+fn restart_until_none_left_out(take slots: List<Slot>, picture: Dimensions) -> List<Slot> {
   proved require joins_go_up(slots)
   claim has_same_pixels(result, old slots, picture) and is_fused(standing(result), picture)
   claim is_no_worse(standing(result), standing(old slots), picture)
@@ -358,15 +363,15 @@ fn fused_without_left_out(take slots: List<Slot>, picture: Dimensions) -> List<S
     decreases count_standing(slots)
 
     spec before = slots
-    attempt = fused(slots, picture)
-    left_out = are_left_out(attempt)
-    if not leave_out_marked(edit slots, left_out) {
+    attempt = join_until_settled(slots, picture)
+    no_effect = which_had_no_effect(attempt)
+    if not withdraw(edit slots, no_effect) {
       proof same_pixels_twice(attempt, before, all, picture)
       return attempt
     }
 
-    proof starting_again_is_exact(attempt, before, left_out, picture)
-    proof leaving_out_is_no_worse(before, left_out, picture)
+    proof starting_again_is_exact(attempt, before, no_effect, picture)
+    proof leaving_out_is_no_worse(before, no_effect, picture)
   }
 }
 
@@ -397,7 +402,7 @@ fn fuse_tones(recipe: Recipe) -> Recipe {
   proof geometry_changes_nothing(front, standing(slots), recipe.final_size)
   prove are_trimmed(standing(slots), recipe.final_size)
 
-  slots = fused_without_left_out(slots, recipe.final_size)
+  slots = restart_until_none_left_out(slots, recipe.final_size)
   proof corrections_follow_on(front, standing(slots), recipe.scan_size)
   proof geometry_changes_nothing(front, standing(slots), recipe.final_size)
   with_slots(recipe, slots)

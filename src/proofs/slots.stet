@@ -197,7 +197,7 @@ proof fn joining_is_safe(new: [Slot], slots: [Slot], partner: Size, at: Int, pic
 }
 
 // The slots, with those that are marked left out.
-spec fn minus(slots: [Slot], marked: [Bool]) -> [Slot] {
+spec fn withdrawn(slots: [Slot], marked: [Bool]) -> [Slot] {
   opaque
 
   claim result.size == slots.size
@@ -227,7 +227,7 @@ spec fn is_fusion_of(new: [Slot], slots: [Slot], picture: Dimensions) -> Bool {
     and has_same_pixels(new, slots, picture)
     and every marked: List<Bool> {
       if marks_whole_lookups(marked, new) {
-        has_same_pixels(minus(new, marked), minus(slots, marked), picture)
+        has_same_pixels(withdrawn(new, marked), withdrawn(slots, marked), picture)
       }
     }
 }
@@ -243,7 +243,7 @@ proof fn fusion_goes_on(a: [Slot], b: [Slot], c: [Slot], picture: Dimensions) {
   same_pixels_twice(a, b, c, picture)
   prove every marked: List<Bool> {
     if marks_whole_lookups(marked, a) {
-      has_same_pixels(minus(a, marked), minus(c, marked), picture)
+      has_same_pixels(withdrawn(a, marked), withdrawn(c, marked), picture)
     }
   }
 }
@@ -254,12 +254,12 @@ proof fn drop_is_fusion(new: [Slot], slots: [Slot], at: Int, picture: Dimensions
 
   dropping_is_safe(new, slots, at, picture)
   prove every marked: List<Bool> {
-    has_same_pixels(minus(new, marked), minus(slots, marked), picture)
+    has_same_pixels(withdrawn(new, marked), withdrawn(slots, marked), picture)
   } by {
     if marked.get(at) == true {
-      same_slots_stand(minus(new, marked), minus(slots, marked), picture)
+      same_slots_stand(withdrawn(new, marked), withdrawn(slots, marked), picture)
     } else {
-      dropping_is_safe(minus(new, marked), minus(slots, marked), at, picture)
+      dropping_is_safe(withdrawn(new, marked), withdrawn(slots, marked), at, picture)
     }
   }
 }
@@ -271,13 +271,13 @@ proof fn join_is_fusion(new: [Slot], slots: [Slot], partner: Size, at: Int, pict
   joining_is_safe(new, slots, partner, at, picture)
   prove every marked: List<Bool> {
     if marks_whole_lookups(marked, new) {
-      has_same_pixels(minus(new, marked), minus(slots, marked), picture)
+      has_same_pixels(withdrawn(new, marked), withdrawn(slots, marked), picture)
     }
   } by {
     if marked.get(at) == true {
-      same_slots_stand(minus(new, marked), minus(slots, marked), picture)
+      same_slots_stand(withdrawn(new, marked), withdrawn(slots, marked), picture)
     } else {
-      joining_is_safe(minus(new, marked), minus(slots, marked), partner, at, picture)
+      joining_is_safe(withdrawn(new, marked), withdrawn(slots, marked), partner, at, picture)
     }
   }
 }
@@ -298,15 +298,15 @@ proof fn same_slots_stand(a: [Slot], b: [Slot], picture: Dimensions) {
 proof fn leaving_out_is_no_worse(slots: [Slot], marked: [Bool], picture: Dimensions) {
   decreases marked.size
   require marked.size <= slots.size
-  claim is_no_worse(standing(minus(slots, marked)), standing(slots), picture)
+  claim is_no_worse(standing(withdrawn(slots, marked)), standing(slots), picture)
 
   if marked.last() is some(last) {
     (at, fewer) = (marked.size - 1, marked[..marked.size - 1])
     leaving_out_is_no_worse(slots, fewer, picture)
     if last and slots[at].fate is :stands {
-      dropping_is_safe(minus(slots, marked), minus(slots, fewer), at, picture)
+      dropping_is_safe(withdrawn(slots, marked), withdrawn(slots, fewer), at, picture)
     } else {
-      same_slots_stand(minus(slots, marked), minus(slots, fewer), picture)
+      same_slots_stand(withdrawn(slots, marked), withdrawn(slots, fewer), picture)
     }
   }
 }
@@ -323,15 +323,15 @@ proof fn starting_again_is_exact(
     if attempt[at].fate is :stands { marked.get(at) != true }
   }
 
-  claim has_same_pixels(minus(slots, marked), slots, picture)
+  claim has_same_pixels(withdrawn(slots, marked), slots, picture)
 
   // No marked slot stands in the attempt, so it loses nothing.
-  same_slots_stand(minus(attempt, marked), attempt, picture)
-  same_pixels_twice(minus(attempt, marked), attempt, slots, picture)
+  same_slots_stand(withdrawn(attempt, marked), attempt, picture)
+  same_pixels_twice(withdrawn(attempt, marked), attempt, slots, picture)
 
   // And the unmarked slots could have made the same joins by themselves.
-  same_pixels_both_ways(minus(attempt, marked), minus(slots, marked), picture)
-  same_pixels_twice(minus(slots, marked), minus(attempt, marked), slots, picture)
+  same_pixels_both_ways(withdrawn(attempt, marked), withdrawn(slots, marked), picture)
+  same_pixels_twice(withdrawn(slots, marked), withdrawn(attempt, marked), slots, picture)
 }
 
 // Says that no slot stands from `from` on, above the one at `at`, that has its mask.
