@@ -2,9 +2,24 @@
 // held back can remember by which, and wait for that to change.
 part of optimizer
 
-type Fate = stands | joined(Size) | left_out
+type SlotIndex = Size
 
-data Slot { tabulated: Frozen<Tabulated>, mask: Mask, lines: List<Int>, fate: Fate = :stands }
+// Why a correction has nothing to join. One that's behind an obstacle needn't look again until the
+// obstacle is gone, or has a later revision.
+type Hold = first_on_its_mask | behind(obstacle: SlotIndex, revision: Size)
+
+type State = untried | held(Hold) | joined(partner: SlotIndex) | left_out
+
+data Slot {
+  tabulated: Frozen<Tabulated>,
+  mask: Mask,
+  lines: List<Int>,
+  state: State = :untried,
+  revision: Size = 0,  // How many others have joined it.
+}
+
+// Whether it's still a step of the recipe.
+fn Slot.stands(self) -> Bool { @state is :untried | :held(_) }
 
 fn Slot.is_tone(self) -> Bool { @tabulated.change.is_tone() }
 
@@ -23,10 +38,15 @@ fn Slot.spot(self) -> Shape? {
   if @is_tone() and @mask is :inside(shape) { shape } else { none }
 }
 
+// Says that no slot has looked for a partner or been joined, though some may be left out.
+spec fn are_untouched(slots: [Slot]) -> Bool {
+  every slot in slots { slot.state is :untried | :left_out and slot.revision == 0 }
+}
+
 // A slot for each correction. Those that make the same change share its tables.
 fn slots_of(steps: [Step]) -> List<Slot> {
   proved require every at in 1..steps.size { steps[at].action is :correct(_) }
-  claim steps == geometry_of(steps) + standing(result) and joins_go_up(result)
+  claim steps == geometry_of(steps) + standing(result) and are_untouched(result)
 
   var slots = List<Slot>(), known = Map<Change, Frozen<Tabulated>>()
   for step in steps {
@@ -51,10 +71,15 @@ fn can_fuse(first: Slot, second: Slot) -> Bool {
 
 fn Slot.take_in(edit self, later: Slot) {
   proved require are_fusable(@correction(), later.correction())
-  claim is_joined(@step(), (old self).step(), later.step()) and @fate == old @fate
+  claim is_joined(@step(), (old self).step(), later.step()) and @revision == old @revision + 1
+  claim @state == if old @state is :held(:behind(_, _)) { :untried } else { old @state }
 
   @tabulated = Frozen.of(Tabulated(composed(@tabulated, later.tabulated)))
   @lines.extend(later.lines)
+  @revision += 1
+
+  // The new lookup may get past what stopped the old change.
+  if @state is :held(:behind(_, _)) { @state = :untried }
 }
 
 // Whether a correction can go ahead of another. Only spot repairs do, and only if no pixel changes.
@@ -74,17 +99,38 @@ fn can_pass(slot: Slot, other: Slot, picture: Dimensions) -> Bool {
   not spot.meets(other_spot, area)
 }
 
-// What a correction finds as it looks back. Each number is a position in `above`.
-type Found = partner(Size) | obstacle(Size) | nothing
+fn Hold.is_in_force(self, slots: [Slot]) -> Bool {
+  match self {
+    :first_on_its_mask => true
+    :behind(obstacle, revision) => slots[obstacle].stands() and slots[obstacle].revision == revision
+  }
+}
+
+// Says that a hold is true of the slot at `at`, for as long as it's in force.
+spec fn is_justified(hold: Hold, slots: [Slot], at: Int, picture: Dimensions) -> Bool {
+  match hold {
+    :first_on_its_mask => is_alone_from(slots, 0, at)
+    :behind(obstacle, revision) => obstacle < at < slots.size
+      and revision <= slots[obstacle].revision
+      and if slots[obstacle].stands() and slots[obstacle].revision == revision {
+        is_behind(slots, obstacle, at, picture)
+      }
+  }
+}
+
+type Finding = partner(SlotIndex) | held(Hold)
+
+fn held_behind(slots: [Slot], obstacle: SlotIndex) -> Finding {
+  :held(:behind(obstacle, slots[obstacle].revision))
+}
 
 // A correction's partner is the last one above it, or for a spot repair, the latest on its spot.
 // `above` lists the slots above it that still stand.
-fn look_back(slots: [Slot], at: Size, above: [Size], picture: Dimensions) -> Found {
-  proved require at < slots.size, slots[at].fate is :stands, lists_standing(above, slots, at)
+fn look_back(slots: [Slot], at: SlotIndex, above: [SlotIndex], picture: Dimensions) -> Finding {
+  proved require at < slots.size, slots[at].stands(), lists_standing(above, slots, at)
   claim match result {
-    :partner(place) => place < above.size and may_join(slots, above[place], at, picture)
-    :obstacle(place) => place < above.size and is_behind(slots, above[place], at, picture)
-    :nothing => is_alone_from(slots, 0, at)
+    :partner(partner) => may_join(slots, partner, at, picture)
+    :held(hold) => is_justified(hold, slots, at, picture) and hold.is_in_force(slots)
   }
 
   slot = slots[at]
@@ -93,7 +139,7 @@ fn look_back(slots: [Slot], at: Size, above: [Size], picture: Dimensions) -> Fou
 
     earlier = slots[above[place]]
     if earlier.mask == slot.mask {
-      if not can_fuse(earlier, slot) { return :obstacle(place) }
+      if not can_fuse(earlier, slot) { return held_behind(slots, above[place]) }
 
       // Obstacles tend to clear from the bottom up, so the top one is the one to wait for.
       for between in place + 1..above.size {
@@ -101,199 +147,194 @@ fn look_back(slots: [Slot], at: Size, above: [Size], picture: Dimensions) -> Fou
           may_pass(slot.correction(), slots[above[passed]].step(), picture)
         }
 
-        if not can_pass(slot, slots[above[between]], picture) { return :obstacle(between) }
+        if not can_pass(slot, slots[above[between]], picture) {
+          return held_behind(slots, above[between])
+        }
       }
 
-      return :partner(place)
+      return :partner(above[place])
     }
 
-    if slot.spot() is none or earlier.spot() is none { return :obstacle(place) }
+    if slot.spot() is none or earlier.spot() is none { return held_behind(slots, above[place]) }
   }
 
-  :nothing
+  :held(:first_on_its_mask)
 }
 
-// Why a correction didn't join another, the last time that it tried.
-type Hold = untried | first_on_its_mask | behind(Size, since: Size)
-
-// Its clock, `now`, counts the slots that it has retired. The lists have an item for each slot.
-type Fusion {
-  picture: Dimensions,
-  slots: List<Slot>,
-  holds: List<Hold>,
-  changed_at: List<Size>,
-  now: Size = 0,
-}
-  claim @holds.size == @slots.size and @changed_at.size == @slots.size
-  claim @now <= @slots.count(slot => slot.fate is not :stands)
-  claim every time in @changed_at { time <= @now }
+// One attempt at fusing the slots.
+type Fusion { picture: Dimensions, slots: List<Slot> }
   claim joins_go_up(@slots)
+
+  // A revision can't overflow, since each one takes a slot out of the recipe.
+  claim every slot in @slots { slot.revision + count_standing(@slots) <= @slots.size }
 
   // A hold is never out of date.
   claim every at in 0..@slots.size {
-    match @holds[at] {
-      :untried => true
-      :first_on_its_mask => is_alone_from(@slots, 0, at)
-      :behind(obstacle, since) => obstacle < at
-        and since <= @now
-        and if @changed_at[obstacle] <= since and @changed_at[at] <= since {
-          is_behind(@slots, obstacle, at, @picture)
-        }
-    }
+    if @slots[at].state is :held(hold) { is_justified(hold, @slots, at, @picture) }
   }
 
 fn Fusion.new(take slots: List<Slot>, picture: Dimensions) -> Fusion {
-  proved require joins_go_up(slots)
-  claim result.slots == old slots and result.picture == picture
+  proved require are_untouched(slots)
+  claim differ_only_in_holds(result.slots, old slots) and result.picture == picture
 
   // A spot's first repair has nothing to find, and would look through all the other spots for it.
-  var holds = List<Hold>(), masks_seen = Set<Mask>()
-  for at, slot in slots {
-    invariant holds.size == at and every done in 0..at {
-      masks_seen.has(slots[done].mask)
-        and (holds[done] is :untried
-          or (holds[done] is :first_on_its_mask and is_alone_from(slots, 0, done)))
+  var masks_seen = Set<Mask>()
+  for at in 0..slots.size {
+    invariant differ_only_in_holds(slots, old slots)
+    invariant every done in 0..at { masks_seen.has(slots[done].mask) }
+    invariant every other in 0..slots.size {
+      if slots[other].state is :held(hold) {
+        hold is :first_on_its_mask and is_alone_from(slots, 0, other)
+      }
     }
 
-    holds.push(if masks_seen.add(slot.mask) { :first_on_its_mask } else { :untried })
+    is_first = masks_seen.add(slots[at].mask)
+    if is_first and slots[at].stands() { slots[at].state = :held(:first_on_its_mask) }
   }
 
-  Fusion { picture, holds, changed_at: List.filled(slots.size, 0), slots }
+  Fusion { picture, slots }
 }
 
-fn Fusion.is_still_held(self, at: Size) -> Bool {
-  proved require at < @slots.size
-  claim if result {
-    not has_partner(@slots[at].correction(), standing(@slots[..at]), @picture)
-  } by {
-    if @holds[at] is :behind(obstacle, _) {
-      held_has_no_partner(@slots, obstacle, at, @picture)
-    } else {
-      first_has_no_partner(@slots, at, @picture)
-    }
-  }
-
-  match @holds[at] {
-    :untried => false
-    :first_on_its_mask => true
-    :behind(obstacle, since) => @changed_at[obstacle] <= since and @changed_at[at] <= since
-  }
-}
-
-fn Fusion.leave_out_idle(edit self, at: Size) {
-  proved require at < @slots.size, @slots[at].fate is :stands, is_idle(@slots[at].tabulated.change)
+fn Fusion.leave_out_idle(edit self, at: SlotIndex) {
+  proved require at < @slots.size, @slots[at].stands(), is_idle(@slots[at].tabulated.change)
   claim is_drop(@slots, old @slots, at) and is_fusion_of(@slots, old @slots, @picture)
-  claim @now > old @now
+  claim count_standing(@slots) < count_standing(old @slots)
 
   spec before = @slots
-  @slots[at].fate = :left_out
-  @now += 1
-  @changed_at[at] = @now
+  @slots[at].state = :left_out
   proof drop_is_fusion(@slots, before, at, @picture)
 }
 
-fn Fusion.join(edit self, partner: Size, at: Size) {
+fn Fusion.join(edit self, partner: SlotIndex, at: SlotIndex) {
   proved require may_join(@slots, partner, at, @picture)
   claim is_join(@slots, old @slots, partner, at) and is_fusion_of(@slots, old @slots, @picture)
-  claim @now > old @now
+  claim count_standing(@slots) < count_standing(old @slots)
 
   spec before = @slots
   @slots[partner].take_in(@slots[at])
-  @slots[at].fate = :joined(partner)
-  @now += 1
-  @changed_at[partner] = @now
-  @changed_at[at] = @now
+  @slots[at].state = :joined(partner)
   proof join_is_fusion(@slots, before, partner, at, @picture)
 }
 
-// The place in `above` of the slot that a correction joins. If there's none, this remembers why.
-fn Fusion.find_partner(edit self, at: Size, above: [Size]) -> Size? {
-  proved require at < @slots.size, @slots[at].fate is :stands, lists_standing(above, @slots, at)
-  claim @slots == old @slots and @now == old @now
+// The slot that a correction can join. If there's none, this remembers why.
+fn Fusion.find_partner(edit self, at: SlotIndex, above: [SlotIndex]) -> SlotIndex? {
+  proved require at < @slots.size, @slots[at].stands(), lists_standing(above, @slots, at)
+  claim differ_only_in_holds(@slots, old @slots)
+  claim every other in 0..at { @slots[other] == (old @slots)[other] }
   claim match result {
-    some(place) => place < above.size and may_join(@slots, above[place], at, @picture)
-    none => not has_partner(@slots[at].correction(), standing(@slots[..at]), @picture)
+    some(partner) => @slots == old @slots and may_join(@slots, partner, at, @picture)
+    none => is_stuck(@slots, at, @picture)
   }
 
-  if @is_still_held(at) { return none }
+  if @slots[at].state is :held(hold) and hold.is_in_force(@slots) { return none }
   match look_back(@slots, at, above, @picture) {
-    :partner(place) => return place
-    :obstacle(place) => {
-      proof held_has_no_partner(@slots, above[place], at, @picture)
-      @holds[at] = :behind(above[place], @now)
-    }
-    :nothing => {
-      proof first_has_no_partner(@slots, at, @picture)
-      @holds[at] = :first_on_its_mask
-    }
+    :partner(partner) => return partner
+    :held(hold) => @slots[at].state = :held(hold)
   }
 
   none
 }
 
-// Joins a correction to one above it if it can, and leaves out what then does nothing.
-fn Fusion.visit(edit self, at: Size, edit above: List<Size>) {
-  proved require at < @slots.size, @slots[at].fate is :stands, lists_standing(above, @slots, at)
+// Joins a correction to one above it if it can, and leaves out what then does nothing. Returns
+// whether the recipe got shorter.
+fn Fusion.visit(edit self, at: SlotIndex, edit above: List<SlotIndex>) -> Bool {
+  proved require at < @slots.size, @slots[at].stands(), lists_standing(above, @slots, at)
   claim @slots.size == (old @slots).size and lists_standing(above, @slots, at + 1)
   claim is_fusion_of(@slots, old @slots, @picture)
-  claim @now > old @now
-    or (@now == old @now and @slots == old @slots and is_settled(@slots, at, @picture))
+  claim if result {
+    count_standing(@slots) < count_standing(old @slots)
+  } else {
+    differ_only_in_holds(@slots, old @slots) and is_settled(@slots, at, @picture)
+  }
 
-  spec before = @slots
-  proof fusion_starts(before, @picture)
   if @slots[at].is_left_out_at_once() {
     @leave_out_idle(at)
-  } else if @find_partner(at, above) is some(place) {
-    @join(above[place], at)
-    if @slots[above[place]].is_idle() {
+    return true
+  }
+
+  spec before = @slots
+  if @find_partner(at, above) is some(partner) {
+    @join(partner, at)
+    if @slots[partner].is_idle() {
       spec joined = @slots
-      @leave_out_idle(above.remove(place))
+      @leave_out_idle(partner)
+      _ = above.remove(above.partition_point(other => other < partner))
       proof fusion_goes_on(@slots, joined, before, @picture)
     }
-  } else if @slots[at].is_idle() {
-    @leave_out_idle(at)
-  } else {
-    above.push(at)
+
+    return true
   }
+
+  proof holding_is_fusion(@slots, before, @picture)
+  if @slots[at].is_idle() {
+    spec held = @slots
+    @leave_out_idle(at)
+    proof fusion_goes_on(@slots, held, before, @picture)
+    return true
+  }
+
+  above.push(at)
+  false
 }
 
-// Goes down the slots, and fuses each tone change that can join an earlier one. That can clear the
-// way for a repair that an overlap held back, so it's done until none joins.
+// Visits each slot that stands, from the top down. Returns whether the recipe got shorter.
+fn Fusion.sweep(edit self) -> Bool {
+  claim @slots.size == (old @slots).size and is_fusion_of(@slots, old @slots, @picture)
+  claim if result {
+    count_standing(@slots) < count_standing(old @slots)
+  } else {
+    is_fused(standing(@slots), @picture)
+  }
+
+  spec start = @slots
+  proof fusion_starts(start, @picture)
+  var above = List<SlotIndex>(), got_shorter = false
+  for at in 0..@slots.size {
+    invariant @picture == old @picture
+      and @slots.size == start.size
+      and is_fusion_of(@slots, start, @picture)
+
+    // Each correction is shown just those that still stand above it.
+    invariant lists_standing(above, @slots, at)
+    invariant count_standing(@slots) + Int(got_shorter) <= count_standing(start)
+    invariant got_shorter or every done in 0..at { is_settled(@slots, done, @picture) }
+
+    if not @slots[at].stands() { continue }
+    spec before = @slots
+    if @visit(at, edit above) {
+      got_shorter = true
+    } else {
+      proof holding_is_fusion(@slots, before, @picture)
+    }
+
+    proof fusion_goes_on(@slots, before, start, @picture)
+  }
+
+  if not got_shorter {
+    proof settled_slots_are_fused(@slots, @slots.size, @picture)
+  }
+
+  got_shorter
+}
+
+// A join can clear the way for a repair that an overlap held back, so this sweeps until none joins.
 fn join_until_settled(slots: List<Slot>, picture: Dimensions) -> List<Slot> {
-  proved require joins_go_up(slots)
+  proved require are_untouched(slots)
   claim result.size == slots.size and joins_go_up(result)
   claim is_fusion_of(result, slots, picture) and is_fused(standing(result), picture)
 
   var fusion = Fusion(slots, picture)
-  proof fusion_starts(slots, picture)
+  proof holding_is_fusion(fusion.slots, slots, picture)
   loop {
-    invariant is_fusion_of(fusion.slots, slots, picture)
-    decreases slots.size - fusion.now
+    invariant fusion.picture == picture
+      and fusion.slots.size == slots.size
+      and is_fusion_of(fusion.slots, slots, picture)
+    decreases count_standing(fusion.slots)
 
-    start = fusion.now
-    var above = List<Size>()
-    for at in 0..slots.size {
-      invariant fusion.picture == picture
-        and fusion.slots.size == slots.size
-        and fusion.now >= start
-
-      // Each correction is shown just those that still stand above it.
-      invariant lists_standing(above, fusion.slots, at)
-      invariant if fusion.now == start {
-        every done in 0..at { is_settled(fusion.slots, done, picture) }
-      }
-
-      if fusion.slots[at].fate is :stands {
-        spec before = fusion.slots
-        fusion.visit(at, edit above)
-        proof fusion_goes_on(fusion.slots, before, slots, picture)
-      }
-    }
-
-    if fusion.now == start {
-      proof settled_slots_are_fused(fusion.slots, slots.size, picture)
-      return fusion.slots
-    }
+    spec before = fusion.slots
+    got_shorter = fusion.sweep()
+    proof fusion_goes_on(fusion.slots, before, slots, picture)
+    if not got_shorter { return fusion.slots }
   }
 }
 
@@ -305,7 +346,7 @@ fn with_slots(recipe: Recipe, slots: [Slot]) -> Recipe {
   var shorter = Recipe(recipe.scan_size)
   if recipe.steps.first() is some(first) and first.action is :remap(_) { shorter.add(first) }
   for slot in slots {
-    if slot.fate is :stands { shorter.add(slot.step()) }
+    if slot.stands() { shorter.add(slot.step()) }
   }
 
   shorter
@@ -316,13 +357,13 @@ fn which_had_no_effect(slots: [Slot]) -> List<Bool> {
   proved require joins_go_up(slots)
   claim result.size == slots.size and marks_whole_lookups(result, slots)
   claim every at in 0..slots.size {
-    if slots[at].fate is not :joined(_) { result[at] == (slots[at].fate is :left_out) }
+    if slots[at].state is not :joined(_) { result[at] == (slots[at].state is :left_out) }
   }
 
   var answers = List<Bool>()
   for slot in slots {
-    answers.push(match slot.fate {
-      :stands => false
+    answers.push(match slot.state {
+      :untried | :held(_) => false
       :joined(partner) => answers[partner]
       :left_out => true
     })
@@ -339,8 +380,8 @@ fn withdraw(edit slots: [Slot], marked: [Bool]) -> Bool {
 
   var did_any_stand = false
   for at, edit slot in slots {
-    if marked[at] and slot.fate is :stands {
-      slot.fate = :left_out
+    if marked[at] and slot.stands() {
+      slot.state = :left_out
       did_any_stand = true
     }
   }
@@ -351,7 +392,7 @@ fn withdraw(edit slots: [Slot], marked: [Bool]) -> Bool {
 // Repairs that cancel may first have held another back, until a later one joined it. So whenever
 // some are left out, this starts again without them.
 fn restart_until_none_left_out(take slots: List<Slot>, picture: Dimensions) -> List<Slot> {
-  proved require joins_go_up(slots)
+  proved require are_untouched(slots)
   claim has_same_pixels(result, old slots, picture) and is_fused(standing(result), picture)
   claim is_no_worse(standing(result), standing(old slots), picture)
 

@@ -6,13 +6,13 @@ spec fn standing(slots: [Slot]) -> [Step] {
 
   last = slots.last() else return []
   earlier = standing(slots[..slots.size - 1])
-  if last.fate is :stands { earlier + [last.step()] } else { earlier }
+  if last.stands() { earlier + [last.step()] } else { earlier }
 }
 
 proof fn standing_splits(slots: [Slot], at: Int) {
   require 0 <= at < slots.size
   claim standing(slots)
-    == if slots[at].fate is :stands {
+    == if slots[at].stands() {
       standing(slots[..at]) + [slots[at].step()] + standing(slots[at + 1..])
     } else {
       standing(slots[..at]) + standing(slots[at + 1..])
@@ -75,11 +75,18 @@ proof fn taking_in_is_no_worse(
   sources_are_kept(new, steps, step, picture)
 }
 
+spec fn differ_only_in_holds(a: [Slot], b: [Slot]) -> Bool {
+  a.size == b.size and every at in 0..a.size {
+    a[at] == Slot { ..b[at], state: a[at].state }
+      and (a[at].state == b[at].state or (a[at].stands() and b[at].stands()))
+  }
+}
+
 // Says that a slot was left out, and nothing else changed.
 spec fn is_drop(new: [Slot], slots: [Slot], at: Int) -> Bool {
   0 <= at < slots.size
-    and slots[at].fate is :stands
-    and new == slots.with_item_at(at, Slot { ..slots[at], fate: :left_out })
+    and slots[at].stands()
+    and new == slots.with_item_at(at, Slot { ..slots[at], state: :left_out })
 }
 
 proof fn dropping_is_safe(new: [Slot], slots: [Slot], at: Int, picture: Dimensions) {
@@ -101,32 +108,32 @@ proof fn dropping_is_safe(new: [Slot], slots: [Slot], at: Int, picture: Dimensio
 
 spec fn may_join(slots: [Slot], partner: Int, at: Int, picture: Dimensions) -> Bool {
   0 <= partner < at < slots.size
-    and slots[partner].fate is :stands
-    and slots[at].fate is :stands
+    and slots[partner].stands()
+    and slots[at].stands()
     and are_fusable(slots[partner].correction(), slots[at].correction())
     and every between in partner + 1..at {
-      if slots[between].fate is :stands {
+      if slots[between].stands() {
         may_pass(slots[at].correction(), slots[between].step(), picture)
       }
     }
 }
 
 // Says that a slot joined its partner, and nothing else changed.
-spec fn is_join(new: [Slot], slots: [Slot], partner: Size, at: Int) -> Bool {
+spec fn is_join(new: [Slot], slots: [Slot], partner: SlotIndex, at: Int) -> Bool {
   0 <= partner < at < slots.size
     and new.size == slots.size
     and (every other in 0..slots.size {
       other == partner or other == at or new[other] == slots[other]
     })
-    and new[at].fate == :joined(partner)
-    and new[partner].fate is :stands
+    and new[at].state == :joined(partner)
+    and new[partner].stands()
     and is_joined(new[partner].step(), slots[partner].step(), slots[at].step())
 }
 
 proof fn holds_for_standing(slots: [Slot], holds: fn(Step) -> Bool) {
   decreases slots.size
   require every slot in slots {
-    if slot.fate is :stands { holds(slot.step()) }
+    if slot.stands() { holds(slot.step()) }
   }
 
   claim every step in standing(slots) { holds(step) }
@@ -135,7 +142,7 @@ proof fn holds_for_standing(slots: [Slot], holds: fn(Step) -> Bool) {
 }
 
 proof fn standing_splits_twice(slots: [Slot], partner: Int, at: Int) {
-  require 0 <= partner < at < slots.size, slots[partner].fate is :stands
+  require 0 <= partner < at < slots.size, slots[partner].stands()
   claim standing(slots[..at])
     == standing(slots[..partner]) + [slots[partner].step()] + standing(slots[partner + 1..at])
 }
@@ -173,7 +180,13 @@ proof fn steps_join(
   taking_in_is_no_worse(new, steps, second.step(), rest, picture)
 }
 
-proof fn joining_is_safe(new: [Slot], slots: [Slot], partner: Size, at: Int, picture: Dimensions) {
+proof fn joining_is_safe(
+  new: [Slot],
+  slots: [Slot],
+  partner: SlotIndex,
+  at: Int,
+  picture: Dimensions,
+) {
   require may_join(slots, partner, at, picture), is_join(new, slots, partner, at)
   claim is_no_worse(standing(new), standing(slots), picture)
   claim has_same_pixels(new, slots, picture)
@@ -207,13 +220,13 @@ spec fn withdrawn(slots: [Slot], marked: [Bool]) -> [Slot] {
 }
 
 spec fn unless(slot: Slot, is_marked: Bool) -> Slot {
-  if is_marked and slot.fate is :stands { Slot { ..slot, fate: :left_out } } else { slot }
+  if is_marked and slot.stands() { Slot { ..slot, state: :left_out } } else { slot }
 }
 
 // Says that of the slots that were joined together, either all are marked or none.
 spec fn marks_whole_lookups(marked: [Bool], slots: [Slot]) -> Bool {
   every at in 0..slots.size {
-    if slots[at].fate is :joined(partner) { marked.get(at) == marked.get(partner) }
+    if slots[at].state is :joined(partner) { marked.get(at) == marked.get(partner) }
   }
 }
 
@@ -222,7 +235,7 @@ spec fn marks_whole_lookups(marked: [Bool], slots: [Slot]) -> Bool {
 spec fn is_fusion_of(new: [Slot], slots: [Slot], picture: Dimensions) -> Bool {
   opaque
   new.size == slots.size
-    and (every at in 0..slots.size { slots[at].fate is :stands or new[at].fate == slots[at].fate })
+    and (every at in 0..slots.size { slots[at].stands() or new[at].state == slots[at].state })
     and is_no_worse(standing(new), standing(slots), picture)
     and has_same_pixels(new, slots, picture)
     and every marked: List<Bool> {
@@ -248,6 +261,18 @@ proof fn fusion_goes_on(a: [Slot], b: [Slot], c: [Slot], picture: Dimensions) {
   }
 }
 
+proof fn holding_is_fusion(new: [Slot], slots: [Slot], picture: Dimensions) {
+  require differ_only_in_holds(new, slots)
+  claim is_fusion_of(new, slots, picture) and count_standing(new) == count_standing(slots)
+
+  same_slots_stand(new, slots, picture)
+  prove every marked: List<Bool> {
+    has_same_pixels(withdrawn(new, marked), withdrawn(slots, marked), picture)
+  } by {
+    same_slots_stand(withdrawn(new, marked), withdrawn(slots, marked), picture)
+  }
+}
+
 proof fn drop_is_fusion(new: [Slot], slots: [Slot], at: Int, picture: Dimensions) {
   require is_drop(new, slots, at), is_idle(slots[at].tabulated.change)
   claim is_fusion_of(new, slots, picture)
@@ -264,7 +289,13 @@ proof fn drop_is_fusion(new: [Slot], slots: [Slot], at: Int, picture: Dimensions
   }
 }
 
-proof fn join_is_fusion(new: [Slot], slots: [Slot], partner: Size, at: Int, picture: Dimensions) {
+proof fn join_is_fusion(
+  new: [Slot],
+  slots: [Slot],
+  partner: SlotIndex,
+  at: Int,
+  picture: Dimensions,
+) {
   require may_join(slots, partner, at, picture), is_join(new, slots, partner, at)
   claim is_fusion_of(new, slots, picture)
 
@@ -286,7 +317,7 @@ proof fn same_slots_stand(a: [Slot], b: [Slot], picture: Dimensions) {
   decreases a.size
   require a.size == b.size
   require every at in 0..a.size {
-    a[at] == b[at] or (a[at].fate is not :stands and b[at].fate is not :stands)
+    a[at].stands() == b[at].stands() and if a[at].stands() { a[at].step() == b[at].step() }
   }
 
   claim standing(a) == standing(b)
@@ -303,7 +334,7 @@ proof fn leaving_out_is_no_worse(slots: [Slot], marked: [Bool], picture: Dimensi
   if marked.last() is some(last) {
     (at, fewer) = (marked.size - 1, marked[..marked.size - 1])
     leaving_out_is_no_worse(slots, fewer, picture)
-    if last and slots[at].fate is :stands {
+    if last and slots[at].stands() {
       dropping_is_safe(withdrawn(slots, marked), withdrawn(slots, fewer), at, picture)
     } else {
       same_slots_stand(withdrawn(slots, marked), withdrawn(slots, fewer), picture)
@@ -320,7 +351,7 @@ proof fn starting_again_is_exact(
 ) {
   require is_fusion_of(attempt, slots, picture), marks_whole_lookups(marked, attempt)
   require every at in 0..attempt.size {
-    if attempt[at].fate is :stands { marked.get(at) != true }
+    if attempt[at].stands() { marked.get(at) != true }
   }
 
   claim has_same_pixels(withdrawn(slots, marked), slots, picture)
@@ -337,7 +368,7 @@ proof fn starting_again_is_exact(
 // Says that no slot stands from `from` on, above the one at `at`, that has its mask.
 spec fn is_alone_from(slots: [Slot], from: Int, at: Int) -> Bool {
   0 <= from <= at < slots.size and every other in from..at {
-    slots[other].fate is not :stands or slots[other].mask != slots[at].mask
+    not slots[other].stands() or slots[other].mask != slots[at].mask
   }
 }
 
@@ -345,25 +376,24 @@ spec fn is_alone_from(slots: [Slot], from: Int, at: Int) -> Bool {
 spec fn is_behind(slots: [Slot], obstacle: Int, at: Int, picture: Dimensions) -> Bool {
   0 <= obstacle
     and is_alone_from(slots, obstacle + 1, at)
-    and slots[obstacle].fate is :stands
-    and stops(slots[obstacle], slots[at], picture)
-}
-
-spec fn stops(obstacle: Slot, slot: Slot, picture: Dimensions) -> Bool {
-  opaque
-  not are_fusable(obstacle.correction(), slot.correction())
-    and not may_pass(slot.correction(), obstacle.step(), picture)
+    and slots[obstacle].stands()
+    and not are_fusable(slots[obstacle].correction(), slots[at].correction())
+    and not may_pass(slots[at].correction(), slots[obstacle].step(), picture)
 }
 
 spec fn has_other_mask(step: Step, mask: Mask) -> Bool {
   step.action is :correct(correction) and correction.mask != mask
 }
 
+// Says that a slot has nothing to join: it's the first on its mask, or is behind an obstacle.
+spec fn is_stuck(slots: [Slot], at: Int, picture: Dimensions) -> Bool {
+  is_alone_from(slots, 0, at) or any obstacle in 0..at { is_behind(slots, obstacle, at, picture) }
+}
+
 spec fn is_settled(slots: [Slot], at: Int, picture: Dimensions) -> Bool {
   0 <= at < slots.size
-    and if slots[at].fate is :stands {
-      not is_idle(slots[at].tabulated.change)
-        and not has_partner(slots[at].correction(), standing(slots[..at]), picture)
+    and if slots[at].stands() {
+      not is_idle(slots[at].tabulated.change) and is_stuck(slots, at, picture)
     }
 }
 
@@ -384,21 +414,38 @@ proof fn held_has_no_partner(slots: [Slot], obstacle: Int, at: Int, picture: Dim
   holds_for_standing(slots[obstacle + 1..at], step => has_other_mask(step, mask))
 }
 
+proof fn stuck_has_no_partner(slots: [Slot], at: Int, picture: Dimensions) {
+  require is_stuck(slots, at, picture)
+  claim not has_partner(slots[at].correction(), standing(slots[..at]), picture)
+
+  if is_alone_from(slots, 0, at) { first_has_no_partner(slots, at, picture) }
+  prove every obstacle in 0..at {
+    if is_behind(slots, obstacle, at, picture) {
+      not has_partner(slots[at].correction(), standing(slots[..at]), picture)
+    }
+  } by {
+    held_has_no_partner(slots, obstacle, at, picture)
+  }
+}
+
 proof fn settled_slots_are_fused(slots: [Slot], count: Int, picture: Dimensions) {
   decreases count
   require 0 <= count <= slots.size, every at in 0..count { is_settled(slots, at, picture) }
   claim is_fused(standing(slots[..count]), picture)
 
-  if count > 0 { settled_slots_are_fused(slots, count - 1, picture) }
+  if count > 0 {
+    settled_slots_are_fused(slots, count - 1, picture)
+    if slots[count - 1].stands() { stuck_has_no_partner(slots, count - 1, picture) }
+  }
 }
 
 // Says that `above` has just the slots above `at` that stand, in order.
 spec fn lists_standing(above: [Size], slots: [Slot], at: Int) -> Bool {
   at <= slots.size
-    and (every other in above { other < at and slots[other].fate is :stands })
+    and (every other in above { other < at and slots[other].stands() })
     and (every later in 0..above.size, place in 0..later { above[place] < above[later] })
     and every other in 0..at {
-      if slots[other].fate is :stands {
+      if slots[other].stands() {
         any place in 0..above.size { above[place] == other }
       }
     }
@@ -406,7 +453,7 @@ spec fn lists_standing(above: [Size], slots: [Slot], at: Int) -> Bool {
 
 spec fn joins_go_up(slots: [Slot]) -> Bool {
   every at in 0..slots.size {
-    if slots[at].fate is :joined(partner) { partner < at }
+    if slots[at].state is :joined(partner) { partner < at }
   }
 }
 
@@ -421,4 +468,4 @@ proof fn geometry_changes_nothing(front: [Step], steps: [Step], picture: Dimensi
   claim if is_fused(steps, picture) { is_fused(front + steps, picture) }
 }
 
-spec fn count_standing(slots: [Slot]) -> Int { slots.count(slot => slot.fate is :stands) }
+spec fn count_standing(slots: [Slot]) -> Int { slots.count(slot => slot.stands()) }
