@@ -71,7 +71,7 @@ fn can_fuse(first: Slot, second: Slot) -> Bool {
 
 fn Slot.take_in(edit self, later: Slot) {
   proved require are_fusable(@correction(), later.correction())
-  claim is_joined(@step(), (old self).step(), later.step()) and @revision == old @revision + 1
+  claim is_lookup_for(@step(), (old self).step(), later.step()) and @revision == old @revision + 1
   claim @state == if old @state is :held(:behind(_, _)) { :untried } else { old @state }
 
   @tabulated = Frozen.of(Tabulated(composed(@tabulated, later.tabulated)))
@@ -197,23 +197,24 @@ fn Fusion.new(take slots: List<Slot>, picture: Dimensions) -> Fusion {
 
 fn Fusion.leave_out_idle(edit self, at: SlotIndex) {
   proved require at < @slots.size, @slots[at].stands(), is_idle(@slots[at].tabulated.change)
-  claim is_drop(@slots, old @slots, at) and is_fusion_of(@slots, old @slots, @picture)
+  claim is_after_leaving_out(@slots, old @slots, at) and is_fusion_of(@slots, old @slots, @picture)
   claim count_standing(@slots) < count_standing(old @slots)
 
   spec before = @slots
   @slots[at].state = :left_out
-  proof drop_is_fusion(@slots, before, at, @picture)
+  proof leaving_out_is_fusion(@slots, before, at, @picture)
 }
 
 fn Fusion.join(edit self, partner: SlotIndex, at: SlotIndex) {
   proved require may_join(@slots, partner, at, @picture)
-  claim is_join(@slots, old @slots, partner, at) and is_fusion_of(@slots, old @slots, @picture)
+  claim is_after_join(@slots, old @slots, partner, at)
+    and is_fusion_of(@slots, old @slots, @picture)
   claim count_standing(@slots) < count_standing(old @slots)
 
   spec before = @slots
   @slots[partner].take_in(@slots[at])
   @slots[at].state = :joined(partner)
-  proof join_is_fusion(@slots, before, partner, at, @picture)
+  proof joining_is_fusion(@slots, before, partner, at, @picture)
 }
 
 // The slot that a correction can join. If there's none, this remembers why.
@@ -412,7 +413,7 @@ fn restart_until_none_left_out(take slots: List<Slot>, picture: Dimensions) -> L
     }
 
     proof starting_again_is_exact(attempt, before, no_effect, picture)
-    proof leaving_out_is_no_worse(before, no_effect, picture)
+    proof withdrawing_is_no_worse(before, no_effect, picture)
   }
 }
 

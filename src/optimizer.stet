@@ -249,17 +249,14 @@ spec fn may_pass(correction: Correction, step: Step, picture: Dimensions) -> Boo
     }
 }
 
-// Says that a correction that comes after the steps could join the one at `at`.
-spec fn could_join(correction: Correction, steps: [Step], at: Int, picture: Dimensions) -> Bool {
-  0 <= at < steps.size
-    and steps[at].action is :correct(earlier)
-    and are_fusable(earlier, correction)
-    and every between in at + 1..steps.size { may_pass(correction, steps[between], picture) }
-}
-
+// Says that a correction that comes after the steps could go back and join one of them.
 spec fn has_partner(correction: Correction, steps: [Step], picture: Dimensions) -> Bool {
   opaque
-  any at in 0..steps.size { could_join(correction, steps, at, picture) }
+  any at in 0..steps.size {
+    steps[at].action is :correct(earlier)
+      and are_fusable(earlier, correction)
+      and every between in at + 1..steps.size { may_pass(correction, steps[between], picture) }
+  }
 }
 
 // Says that every tone change does something, and that none could join an earlier one.

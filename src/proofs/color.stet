@@ -1,4 +1,5 @@
-// Lemmas about changes at part strength.
+// When two tone changes can share one blend at part strength, and when they can be made in either
+// order.
 part of color
 
 // Where only one of two tone changes moves each channel, blending once is the same as twice.
@@ -38,12 +39,6 @@ proof fn blends_alike(
   require level_of(a.apply(in_a), channel) == level_of(b.apply(in_b), channel)
   claim level_of(a.apply_at(strength, in_a), channel)
     == level_of(b.apply_at(strength, in_b), channel)
-}
-
-pub proof fn idle_at_any_strength(change: Change) {
-  claim if is_idle(change) {
-    every strength: Strength, pixel: Pixel { change.apply_at(strength, pixel) == pixel }
-  }
 }
 
 // A tone change treats each channel by itself.

@@ -24,7 +24,7 @@ spec fn stands_for(
     }
 }
 
-proof fn fusing_is_exact(first: Correction, second: Correction, both: Change) {
+proof fn lookup_is_exact(first: Correction, second: Correction, both: Change) {
   require first.change.is_tone(), second.change.is_tone()
   require not (has_feather(second.mask) and share_a_channel(first.change, second.change))
   require every pixel: Pixel {
@@ -141,18 +141,8 @@ proof fn passed_steps_go_back(
   if passed.last() is some(last) {
     earlier = passed[..passed.size - 1]
     passed_steps_go_back(new, steps, earlier, correction, scan_size)
-    corrections_keep_size(steps, earlier, scan_size)
+    corrections_follow_on(steps, earlier, scan_size)
     one_step_goes_back(new + earlier, steps + earlier, last, correction, scan_size)
-  }
-}
-
-proof fn corrections_keep_size(steps: [Step], more: [Step], scan_size: Dimensions) {
-  decreases more.size
-  require every step in more { step.action is :correct(_) }
-  claim size_after(scan_size, steps + more) == size_after(scan_size, steps)
-
-  if more.last() is some(last) {
-    corrections_keep_size(steps, more[..more.size - 1], scan_size)
   }
 }
 
@@ -162,7 +152,7 @@ spec fn is_composed(both: Change, first: Correction, second: Correction) -> Bool
   }
 }
 
-proof fn neighbors_join(
+proof fn lookup_replaces_neighbors(
   front: [Step],
   step: Step,
   first: Correction,
@@ -182,33 +172,13 @@ proof fn neighbors_join(
     }
   }
 
-  fusing_is_exact(first, second, both)
+  lookup_is_exact(first, second, both)
   prove every x: Int, y: Int {
     apart = changes_at(front, x, y) + dose_at(first, x, y) + dose_at(second, x, y)
     act_alike(changes_at(front, x, y) + dose_at(joined, x, y), apart)
   } by {
     tone_comes_last(changes_at(front, x, y), first, x, y)
   }
-}
-
-proof fn joining_is_exact(
-  steps: [Step],
-  at: Int,
-  first: Correction,
-  second: Correction,
-  both: Change,
-  new: Step,
-  scan_size: Dimensions,
-) {
-  require could_join(second, steps, at, size_after(scan_size, steps))
-  require steps[at].action == :correct(first), is_composed(both, first, second)
-  require new.action == :correct(Correction { ..first, change: both })
-  claim stands_for(steps.with_item_at(at, new), steps, second, scan_size)
-
-  (front, passed) = (steps[..at], steps[at + 1..])
-  corrections_keep_size(front + [steps[at]], passed, scan_size)
-  neighbors_join(front, steps[at], first, second, both, scan_size)
-  passed_steps_go_back(front + [new], front + [steps[at]], passed, second, scan_size)
 }
 
 spec fn are_corrections(steps: [Step]) -> Bool {
@@ -276,6 +246,37 @@ proof fn alike_runs_end_alike(a: [Dose], b: [Dose], rest: [Dose]) {
   claim act_alike(a + rest, b + rest)
 
   if rest.last() is some(last) { alike_runs_end_alike(a, b, rest[..rest.size - 1]) }
+}
+
+// One lookup can replace two steps, if the second may pass those in between.
+proof fn lookup_replaces_pair(
+  front: [Step],
+  first: Step,
+  passed: [Step],
+  second: Step,
+  rest: [Step],
+  both: Step,
+  picture: Dimensions,
+) {
+  (steps, new) = (front + [first] + passed, front + [both] + passed)
+
+  require are_corrections(front), are_corrections(passed), are_corrections(rest)
+  require is_lookup_for(both, first, second)
+  require second.action is :correct(own) and every step in passed { may_pass(own, step, picture) }
+
+  claim is_equivalent(new + rest, steps + [second] + rest, picture)
+  claim is_no_worse(new + rest, steps + [second] + rest, picture)
+
+  if first.action is :correct(earlier)
+      and second.action is :correct(later)
+      and both.action is :correct(lookup) {
+    corrections_follow_on([], front + [first], picture)
+    corrections_follow_on([], steps, picture)
+    lookup_replaces_neighbors(front, first, earlier, later, lookup.change, picture)
+    passed_steps_go_back(front + [both], front + [first], passed, later, picture)
+    rest_is_equivalent(new, steps, second, later, rest, picture)
+    lookup_keeps_lines(front, first, passed, second, rest, both, picture)
+  }
 }
 
 proof fn idle_step_can_go(steps: [Step], correction: Correction, picture: Dimensions) {

@@ -24,7 +24,7 @@ spec fn pins_do_their_lines(pinned: [Pinned], steps: [Step], view: View) -> Bool
 
 // Says that `both` is one lookup for two fusable steps, and names the lines of one and then the
 // other.
-spec fn is_joined(both: Step, a: Step, b: Step) -> Bool {
+spec fn is_lookup_for(both: Step, a: Step, b: Step) -> Bool {
   a.action is :correct(first)
     and b.action is :correct(second)
     and both.action is :correct(joined)
@@ -32,32 +32,6 @@ spec fn is_joined(both: Step, a: Step, b: Step) -> Bool {
     and is_composed(joined.change, first, second)
     and joined.mask == first.mask
     and both.lines == a.lines + b.lines
-}
-
-// Says that a step was left out, or joined an earlier one.
-spec fn takes_in(new: [Step], steps: [Step], step: Step) -> Bool {
-  opaque
-  new == steps or any at in 0..steps.size { joins_at(new, steps, step, at) }
-}
-
-spec fn joins_at(new: [Step], steps: [Step], step: Step, at: Int) -> Bool {
-  0 <= at < steps.size
-    and new.size == steps.size
-    and new == steps.with_item_at(at, new[at])
-    and is_joined(new[at], steps[at], step)
-    and every between in at + 1..steps.size {
-      steps[between].action is :correct(other)
-        and step.action is :correct(own)
-        and other.mask != own.mask
-    }
-}
-
-proof fn order_is_kept(new: [Step], steps: [Step], step: Step, to_come: [Step]) {
-  all = steps + [step] + to_come
-
-  require takes_in(new, steps, step)
-
-  claim if is_in_order(all) { is_in_order(new + to_come) }
 }
 
 // Changes that act alike can stand in for each other after any others.
@@ -69,21 +43,21 @@ proof fn runs_follow_on(a: [Dose], b: [Dose], pixel: Pixel) {
   if b.last() is some(last) { runs_follow_on(a, b[..b.size - 1], pixel) }
 }
 
-proof fn joined_step_does_its_lines(
+proof fn lookup_does_its_lines(
   both: Step,
   a: Step,
   b: Step,
   original: [Step],
   picture: Dimensions,
 ) {
-  require is_joined(both, a, b)
+  require is_lookup_for(both, a, b)
   require does_its_lines(a, original, picture), does_its_lines(b, original, picture)
   claim does_its_lines(both, original, picture)
 
   if a.action is :correct(first)
       and b.action is :correct(second)
       and both.action is :correct(joined) {
-    fusing_is_exact(first, second, joined.change)
+    lookup_is_exact(first, second, joined.change)
     prove every x: Int, y: Int {
       if is_within(picture, x, y) {
         act_alike(dose_at(joined, x, y), changes_by_all(both.lines, original, x, y))
@@ -106,17 +80,28 @@ proof fn joined_step_does_its_lines(
   }
 }
 
-proof fn sources_are_kept(new: [Step], steps: [Step], step: Step, picture: Dimensions) {
-  require takes_in(new, steps, step)
+proof fn lookup_keeps_lines(
+  front: [Step],
+  first: Step,
+  passed: [Step],
+  second: Step,
+  rest: [Step],
+  both: Step,
+  picture: Dimensions,
+) {
+  (steps, new) = (front + [first] + passed + [second] + rest, front + [both] + passed + rest)
+
+  require is_lookup_for(both, first, second)
+  require second.action is :correct(own) and every step in passed { has_other_mask(step, own.mask) }
+
+  claim if is_in_order(steps) { is_in_order(new) }
   claim every original: List<Step> {
-    if comes_from(steps, original, picture) and does_its_lines(step, original, picture) {
-      comes_from(new, original, picture)
-    }
+    if comes_from(steps, original, picture) { comes_from(new, original, picture) }
   } by {
-    prove every at in 0..steps.size {
-      if joins_at(new, steps, step, at) { does_its_lines(new[at], original, picture) }
-    } by {
-      joined_step_does_its_lines(new[at], steps[at], step, original, picture)
-    }
+    lookup_does_its_lines(both, first, second, original, picture)
   }
+}
+
+proof fn leaving_out_keeps_order(front: [Step], step: Step, rest: [Step]) {
+  claim if is_in_order(front + [step] + rest) { is_in_order(front + rest) }
 }

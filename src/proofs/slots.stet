@@ -55,26 +55,6 @@ proof fn same_pixels_both_ways(a: [Slot], b: [Slot], picture: Dimensions) {
   claim has_same_pixels(b, a, picture)
 }
 
-proof fn taking_in_is_no_worse(
-  new: [Step],
-  steps: [Step],
-  step: Step,
-  rest: [Step],
-  picture: Dimensions,
-) {
-  all = steps + [step] + rest
-
-  require takes_in(new, steps, step)
-  require every task: Task {
-    work_of(task, picture, new + rest) <= work_of(task, picture, all)
-  }
-
-  claim is_no_worse(new + rest, all, picture)
-
-  order_is_kept(new, steps, step, rest)
-  sources_are_kept(new, steps, step, picture)
-}
-
 spec fn differ_only_in_holds(a: [Slot], b: [Slot]) -> Bool {
   a.size == b.size and every at in 0..a.size {
     a[at] == Slot { ..b[at], state: a[at].state }
@@ -83,23 +63,23 @@ spec fn differ_only_in_holds(a: [Slot], b: [Slot]) -> Bool {
 }
 
 // Says that a slot was left out, and nothing else changed.
-spec fn is_drop(new: [Slot], slots: [Slot], at: Int) -> Bool {
+spec fn is_after_leaving_out(new: [Slot], slots: [Slot], at: Int) -> Bool {
   0 <= at < slots.size
     and slots[at].stands()
     and new == slots.with_item_at(at, Slot { ..slots[at], state: :left_out })
 }
 
-proof fn dropping_is_safe(new: [Slot], slots: [Slot], at: Int, picture: Dimensions) {
-  require is_drop(new, slots, at)
+proof fn standing_after_leaving_out(new: [Slot], slots: [Slot], at: Int, picture: Dimensions) {
+  require is_after_leaving_out(new, slots, at)
   claim is_no_worse(standing(new), standing(slots), picture)
   claim if is_idle(slots[at].tabulated.change) { has_same_pixels(new, slots, picture) }
 
   (front, step, rest) = (standing(slots[..at]), slots[at].step(), standing(slots[at + 1..]))
   standing_splits(new, at)
-  corrections_keep_size([], front, picture)
+  corrections_follow_on([], front, picture)
   corrections_follow_on(front, rest, picture)
   corrections_follow_on(front + [step], rest, picture)
-  taking_in_is_no_worse(front, front, step, rest, picture)
+  leaving_out_keeps_order(front, step, rest)
   if is_idle(slots[at].tabulated.change) {
     idle_step_can_go(front, slots[at].correction(), picture)
     rest_is_equivalent(front, front, step, slots[at].correction(), rest, picture)
@@ -119,7 +99,7 @@ spec fn may_join(slots: [Slot], partner: Int, at: Int, picture: Dimensions) -> B
 }
 
 // Says that a slot joined its partner, and nothing else changed.
-spec fn is_join(new: [Slot], slots: [Slot], partner: SlotIndex, at: Int) -> Bool {
+spec fn is_after_join(new: [Slot], slots: [Slot], partner: SlotIndex, at: Int) -> Bool {
   0 <= partner < at < slots.size
     and new.size == slots.size
     and (every other in 0..slots.size {
@@ -127,7 +107,7 @@ spec fn is_join(new: [Slot], slots: [Slot], partner: SlotIndex, at: Int) -> Bool
     })
     and new[at].state == :joined(partner)
     and new[partner].stands()
-    and is_joined(new[partner].step(), slots[partner].step(), slots[at].step())
+    and is_lookup_for(new[partner].step(), slots[partner].step(), slots[at].step())
 }
 
 proof fn holds_for_standing(slots: [Slot], holds: fn(Step) -> Bool) {
@@ -147,47 +127,14 @@ proof fn standing_splits_twice(slots: [Slot], partner: Int, at: Int) {
     == standing(slots[..partner]) + [slots[partner].step()] + standing(slots[partner + 1..at])
 }
 
-proof fn steps_join(
-  front: [Step],
-  first: Slot,
-  passed: [Step],
-  second: Slot,
-  rest: [Step],
-  both: Slot,
-  picture: Dimensions,
-) {
-  (steps, new) = (front + [first.step()] + passed, front + [both.step()] + passed)
-
-  require are_corrections(front), are_corrections(passed), are_corrections(rest)
-  require is_joined(both.step(), first.step(), second.step())
-  require every step in passed { may_pass(second.correction(), step, picture) }
-
-  claim is_equivalent(new + rest, steps + [second.step()] + rest, picture)
-  claim is_no_worse(new + rest, steps + [second.step()] + rest, picture)
-
-  corrections_keep_size([], steps, picture)
-  joining_is_exact(
-    steps,
-    front.size,
-    first.correction(),
-    second.correction(),
-    both.tabulated.change,
-    both.step(),
-    picture,
-  )
-  rest_is_equivalent(new, steps, second.step(), second.correction(), rest, picture)
-  prove joins_at(new, steps, second.step(), front.size)
-  taking_in_is_no_worse(new, steps, second.step(), rest, picture)
-}
-
-proof fn joining_is_safe(
+proof fn standing_after_join(
   new: [Slot],
   slots: [Slot],
   partner: SlotIndex,
   at: Int,
   picture: Dimensions,
 ) {
-  require may_join(slots, partner, at, picture), is_join(new, slots, partner, at)
+  require may_join(slots, partner, at, picture), is_after_join(new, slots, partner, at)
   claim is_no_worse(standing(new), standing(slots), picture)
   claim has_same_pixels(new, slots, picture)
 
@@ -195,13 +142,13 @@ proof fn joining_is_safe(
   prove new[..partner] == front and new[partner + 1..at] == passed and new[at + 1..] == rest
   correction = slots[at].correction()
   holds_for_standing(passed, step => may_pass(correction, step, picture))
-  steps_join(
+  lookup_replaces_pair(
     standing(front),
-    slots[partner],
+    slots[partner].step(),
     standing(passed),
-    slots[at],
+    slots[at].step(),
     standing(rest),
-    new[partner],
+    new[partner].step(),
     picture,
   )
   standing_splits(slots, at)
@@ -214,12 +161,14 @@ spec fn withdrawn(slots: [Slot], marked: [Bool]) -> [Slot] {
   opaque
 
   claim result.size == slots.size
-  claim every at in 0..slots.size { result[at] == unless(slots[at], marked.get(at) == true) }
+  claim every at in 0..slots.size {
+    result[at] == withdrawn_if(slots[at], marked.get(at) == true)
+  }
 
-  range_list(0, slots.size).map(at => unless(slots[at], marked.get(at) == true))
+  range_list(0, slots.size).map(at => withdrawn_if(slots[at], marked.get(at) == true))
 }
 
-spec fn unless(slot: Slot, is_marked: Bool) -> Slot {
+spec fn withdrawn_if(slot: Slot, is_marked: Bool) -> Slot {
   if is_marked and slot.stands() { Slot { ..slot, state: :left_out } } else { slot }
 }
 
@@ -273,33 +222,33 @@ proof fn holding_is_fusion(new: [Slot], slots: [Slot], picture: Dimensions) {
   }
 }
 
-proof fn drop_is_fusion(new: [Slot], slots: [Slot], at: Int, picture: Dimensions) {
-  require is_drop(new, slots, at), is_idle(slots[at].tabulated.change)
+proof fn leaving_out_is_fusion(new: [Slot], slots: [Slot], at: Int, picture: Dimensions) {
+  require is_after_leaving_out(new, slots, at), is_idle(slots[at].tabulated.change)
   claim is_fusion_of(new, slots, picture)
 
-  dropping_is_safe(new, slots, at, picture)
+  standing_after_leaving_out(new, slots, at, picture)
   prove every marked: List<Bool> {
     has_same_pixels(withdrawn(new, marked), withdrawn(slots, marked), picture)
   } by {
     if marked.get(at) == true {
       same_slots_stand(withdrawn(new, marked), withdrawn(slots, marked), picture)
     } else {
-      dropping_is_safe(withdrawn(new, marked), withdrawn(slots, marked), at, picture)
+      standing_after_leaving_out(withdrawn(new, marked), withdrawn(slots, marked), at, picture)
     }
   }
 }
 
-proof fn join_is_fusion(
+proof fn joining_is_fusion(
   new: [Slot],
   slots: [Slot],
   partner: SlotIndex,
   at: Int,
   picture: Dimensions,
 ) {
-  require may_join(slots, partner, at, picture), is_join(new, slots, partner, at)
+  require may_join(slots, partner, at, picture), is_after_join(new, slots, partner, at)
   claim is_fusion_of(new, slots, picture)
 
-  joining_is_safe(new, slots, partner, at, picture)
+  standing_after_join(new, slots, partner, at, picture)
   prove every marked: List<Bool> {
     if marks_whole_lookups(marked, new) {
       has_same_pixels(withdrawn(new, marked), withdrawn(slots, marked), picture)
@@ -308,7 +257,7 @@ proof fn join_is_fusion(
     if marked.get(at) == true {
       same_slots_stand(withdrawn(new, marked), withdrawn(slots, marked), picture)
     } else {
-      joining_is_safe(withdrawn(new, marked), withdrawn(slots, marked), partner, at, picture)
+      standing_after_join(withdrawn(new, marked), withdrawn(slots, marked), partner, at, picture)
     }
   }
 }
@@ -326,16 +275,16 @@ proof fn same_slots_stand(a: [Slot], b: [Slot], picture: Dimensions) {
   if a.size > 0 { same_slots_stand(a[..a.size - 1], b[..a.size - 1], picture) }
 }
 
-proof fn leaving_out_is_no_worse(slots: [Slot], marked: [Bool], picture: Dimensions) {
+proof fn withdrawing_is_no_worse(slots: [Slot], marked: [Bool], picture: Dimensions) {
   decreases marked.size
   require marked.size <= slots.size
   claim is_no_worse(standing(withdrawn(slots, marked)), standing(slots), picture)
 
   if marked.last() is some(last) {
     (at, fewer) = (marked.size - 1, marked[..marked.size - 1])
-    leaving_out_is_no_worse(slots, fewer, picture)
+    withdrawing_is_no_worse(slots, fewer, picture)
     if last and slots[at].stands() {
-      dropping_is_safe(withdrawn(slots, marked), withdrawn(slots, fewer), at, picture)
+      standing_after_leaving_out(withdrawn(slots, marked), withdrawn(slots, fewer), at, picture)
     } else {
       same_slots_stand(withdrawn(slots, marked), withdrawn(slots, fewer), picture)
     }
@@ -405,7 +354,7 @@ proof fn first_has_no_partner(slots: [Slot], at: Int, picture: Dimensions) {
   holds_for_standing(slots[..at], step => has_other_mask(step, mask))
 }
 
-proof fn held_has_no_partner(slots: [Slot], obstacle: Int, at: Int, picture: Dimensions) {
+proof fn behind_has_no_partner(slots: [Slot], obstacle: Int, at: Int, picture: Dimensions) {
   require is_behind(slots, obstacle, at, picture)
   claim not has_partner(slots[at].correction(), standing(slots[..at]), picture)
 
@@ -424,7 +373,7 @@ proof fn stuck_has_no_partner(slots: [Slot], at: Int, picture: Dimensions) {
       not has_partner(slots[at].correction(), standing(slots[..at]), picture)
     }
   } by {
-    held_has_no_partner(slots, obstacle, at, picture)
+    behind_has_no_partner(slots, obstacle, at, picture)
   }
 }
 
