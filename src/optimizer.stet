@@ -1,5 +1,6 @@
 // Shortens a recipe without changing a pixel of what it makes.
-part fusing, proofs/optimizer, proofs/fusing, proofs/lines, proofs/slots
+part fusing, slots
+part proofs/optimizer, proofs/fusing, proofs/slots, proofs/steps, proofs/lines
 
 import ./grids { Grid, spent_on }
 import ./geometry { Dimensions, Rect, View, is_in, is_within, shown_at }

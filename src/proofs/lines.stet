@@ -22,18 +22,6 @@ spec fn pins_do_their_lines(pinned: [Pinned], steps: [Step], view: View) -> Bool
   }
 }
 
-// Says that `both` is one lookup for two fusable steps, and names the lines of one and then the
-// other.
-spec fn is_lookup_for(both: Step, a: Step, b: Step) -> Bool {
-  a.action is :correct(first)
-    and b.action is :correct(second)
-    and both.action is :correct(joined)
-    and are_fusable(first, second)
-    and is_composed(joined.change, first, second)
-    and joined.mask == first.mask
-    and both.lines == a.lines + b.lines
-}
-
 // Changes that act alike can stand in for each other after any others.
 proof fn runs_follow_on(a: [Dose], b: [Dose], pixel: Pixel) {
   decreases b.size
@@ -78,6 +66,10 @@ proof fn lookup_does_its_lines(
       }
     }
   }
+}
+
+spec fn has_other_mask(step: Step, mask: Mask) -> Bool {
+  step.action is :correct(correction) and correction.mask != mask
 }
 
 proof fn lookup_keeps_lines(
