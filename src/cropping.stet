@@ -23,99 +23,89 @@ fn crop_first(recipe: Recipe) -> Recipe {
     is_in_order(result.steps) and comes_from(result.steps, recipe.steps, recipe.final_size)
   }
 
-  scan_size = recipe.scan_size
-  var view = View.whole(scan_size), view_lines = List<Int>(), pinned = List<Pinned>()
-  for at, step in recipe.steps {
-    invariant view.crop.fits(scan_size) and view.size() == size_after(scan_size, recipe.steps[..at])
-    invariant pinned.size <= at and (pinned.size < at or view == View.whole(scan_size))
-    invariant every x: Int, y: Int {
-      if is_within(view.size(), x, y) {
-        origin(recipe.steps[..at], x, y) == shown_at(view, x, y)
-          and changes_at(recipe.steps[..at], x, y) == pinned_at(pinned, shown_at(view, x, y))
-      }
-    }
-
-    invariant every task: Task {
-      view_work(task, view, scan_size) + pinned_work(task, pinned, view.crop)
-        <= work_of(task, scan_size, recipe.steps[..at])
-    }
-
-    invariant view_lines == geometry_lines(recipe.steps[..at])
-    invariant every line: Int {
-      view_lines.count_of(line) + times_pinned(pinned, line)
-        == times_named(recipe.steps[..at], line)
-    }
-
-    invariant if is_numbered(recipe.steps) { pins_are_in_order(pinned, recipe.steps[at..]) }
-    invariant if is_numbered(recipe.steps) { pins_do_their_lines(pinned, recipe.steps[..at], view) }
-
-    match step.action {
-      :remap(next) => {
-        proof cropping_adds_no_work(pinned, view.then(next, scan_size).crop, view.crop)
-        view = view.then(next, scan_size)
-        view_lines.extend(step.lines)
-      }
-      :correct(correction) => {
-        mask = correction.mask.before(view, scan_size)
-        proof pinning_adds_no_work(correction, Correction { ..correction, mask }, view, scan_size)
-        pinned.push(Pinned { correction: Correction { ..correction, mask }, lines: step.lines })
-      }
-    }
-  }
-
-  var moved = Recipe(scan_size)
-  if view != View.whole(scan_size) { moved.add(Step { action: :remap(view), lines: view_lines }) }
-  for at, each in pinned {
-    invariant moved.scan_size == scan_size and moved.final_size == view.size()
-    invariant is_cropped_first(moved)
-    invariant every x: Int, y: Int {
-      if is_within(view.size(), x, y) {
-        origin(moved.steps, x, y) == shown_at(view, x, y)
-          and changes_at(moved.steps, x, y) == pinned_at(pinned[..at], shown_at(view, x, y))
-      }
-    }
-
-    invariant every task: Task {
-      work_of(task, scan_size, moved.steps)
-        <= view_work(task, view, scan_size) + pinned_work(task, pinned[..at], view.crop)
-    }
-
-    invariant every placed in moved.steps {
-      if placed.action is :remap(_) { placed.lines == geometry_lines(recipe.steps) }
-    }
-
-    invariant every line: Int {
-      times_named(moved.steps, line) + times_pinned(pinned[at..], line)
-        <= times_named(recipe.steps, line)
-    }
-
-    invariant if is_numbered(recipe.steps) { is_in_order(moved.steps) }
-    invariant if is_numbered(recipe.steps) { comes_from(moved.steps, recipe.steps, view.size()) }
-    invariant if is_numbered(recipe.steps) {
-      every placed in moved.steps, later in pinned[at..] {
-        if placed.action is :correct(_) {
-          placed.lines.size == 1 and placed.lines[0] < later.lines[0]
-        }
-      }
-    }
-
-    mask = each.correction.mask.after(view).trimmed(view.size())
-    proof placing_adds_no_work(each.correction, Correction { ..each.correction, mask }, view)
-    if mask is :nowhere { continue }
-    moved.add(Step { action: :correct(Correction { ..each.correction, mask }), lines: each.lines })
-  }
-
-  moved
+  place_masks(pin_masks(recipe), recipe)
 }
 
 // A correction whose mask is in the scan's coordinates, where no crop or turn can disturb it.
 data Pinned { correction: Correction, lines: List<Int> }
 
-spec fn pinned_at(pinned: [Pinned], place: (Int, Int)) -> [Dose] {
-  last = pinned.last() else return []
-  pinned_at(pinned[..pinned.size - 1], place) + dose_at(last.correction, place.0, place.1)
+// All of a recipe's geometry as one view of the scan, and its corrections in order.
+data Pinning { view: View, view_lines: List<Int> = [], pinned: List<Pinned> = [] }
+
+// Says that a pinning makes the same pixels as a recipe's first `count` steps, with no more work,
+// and names their lines. proofs/cropping.stet spells out each part.
+spec fn is_pinning_of(pinning: Pinning, recipe: Recipe, count: Int) -> Bool {
+  0 <= count <= recipe.steps.size
+    and pins_keep_pixels(pinning, recipe.steps[..count], recipe.scan_size)
+    and pins_add_no_work(pinning, recipe.steps[..count], recipe.scan_size)
+    and pins_name_lines(pinning, recipe.steps[..count])
+    and if is_numbered(recipe.steps) {
+      pins_are_in_order(pinning.pinned, recipe.steps[count..])
+        and pins_do_their_lines(pinning.pinned, recipe.steps[..count], pinning.view)
+    }
 }
 
-spec fn times_pinned(pinned: [Pinned], line: Int) -> Int {
-  pinned.sum(each => each.lines.count_of(line))
+fn pin_masks(recipe: Recipe) -> Pinning {
+  claim is_pinning_of(result, recipe, recipe.steps.size)
+
+  scan_size = recipe.scan_size
+  var pinning = Pinning { view: View.whole(scan_size) }
+  for at, step in recipe.steps {
+    invariant is_pinning_of(pinning, recipe, at)
+
+    view = pinning.view
+    match step.action {
+      :remap(next) => {
+        pinning.view = view.then(next, scan_size)
+        pinning.view_lines.extend(step.lines)
+        proof cropping_adds_no_work(pinning.pinned, pinning.view.crop, view.crop)
+      }
+      :correct(drawn) => {
+        correction = Correction { ..drawn, mask: drawn.mask.before(view, scan_size) }
+        proof pinning_adds_no_work(drawn, correction, view, scan_size)
+        pinning.pinned.push(Pinned { correction, lines: step.lines })
+      }
+    }
+  }
+
+  pinning
+}
+
+// Says that `placed` makes the same pixels as a pinning's view and its first `count` corrections,
+// with no more work, and names the original's lines.
+spec fn is_placing_of(placed: Recipe, pinning: Pinning, original: Recipe, count: Int) -> Bool {
+  Pinning { view, pinned, .. } = pinning
+  0 <= count <= pinned.size
+    and placed.scan_size == original.scan_size
+    and is_cropped_first(placed)
+    and placed_keep_pixels(placed, view, pinned[..count])
+    and placed_add_no_work(placed, view, pinned[..count])
+    and placed_name_lines(placed.steps, pinned[count..], original.steps)
+    and if is_numbered(original.steps) {
+      placed_are_in_order(placed.steps, pinned[count..])
+        and comes_from(placed.steps, original.steps, view.size())
+    }
+}
+
+// Puts the view first, and then each correction that reaches the picture that it keeps.
+fn place_masks(pinning: Pinning, original: Recipe) -> Recipe {
+  proved require is_pinning_of(pinning, original, original.steps.size)
+  claim is_placing_of(result, pinning, original, pinning.pinned.size)
+
+  Pinning { view, view_lines, pinned } = pinning
+  var placed = Recipe(original.scan_size)
+  if view != View.whole(original.scan_size) {
+    placed.add(Step { action: :remap(view), lines: view_lines })
+  }
+
+  for at, each in pinned {
+    invariant is_placing_of(placed, pinning, original, at)
+
+    mask = each.correction.mask.after(view).trimmed(view.size())
+    proof placing_adds_no_work(each.correction, Correction { ..each.correction, mask }, view)
+    if mask is :nowhere { continue }
+    placed.add(Step { action: :correct(Correction { ..each.correction, mask }), lines: each.lines })
+  }
+
+  placed
 }

@@ -1,27 +1,6 @@
 // Why each shorter step names the lines that it came from, and why they stay in order.
 part of optimizer
 
-// Says that the pinned corrections have one line each, in order, above those of the steps to come.
-spec fn pins_are_in_order(pinned: [Pinned], to_come: [Step]) -> Bool {
-  (every each in pinned { each.lines.size == 1 })
-    and (every later in 0..pinned.size, at in 0..later {
-      pinned[at].lines[0] < pinned[later].lines[0]
-    })
-    and every each in pinned, step in to_come {
-      step.lines.size == 1 and each.lines[0] < step.lines[0]
-    }
-}
-
-spec fn pins_do_their_lines(pinned: [Pinned], steps: [Step], view: View) -> Bool {
-  every each in pinned, x: Int, y: Int {
-    if is_within(view.size(), x, y) {
-      each.lines.size == 1
-        and changes_by(each.lines[0], steps, x, y)
-          == dose_at(each.correction, shown_at(view, x, y).0, shown_at(view, x, y).1)
-    }
-  }
-}
-
 // Changes that act alike can stand in for each other after any others.
 proof fn runs_follow_on(a: [Dose], b: [Dose], pixel: Pixel) {
   decreases b.size
