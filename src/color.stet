@@ -2,6 +2,8 @@
 // halves going up, and clips it to 0 to 255.
 part proofs/color
 
+import arrays
+
 pub data Pixel { red: u8, green: u8, blue: u8 }
 
 pub type Channel = red | green | blue
@@ -269,44 +271,66 @@ pub fn Change.tables(self) -> Tables {
   }
 }
 
-// A change, with its tables and the channels that it alters worked out once, for comparing it with
-// many others. A mix has neither.
-pub type Tabulated {
-  pub readonly change: Change,
-  tables: Tables = Tables { red: [0; 256], green: [0; 256], blue: [0; 256] },
-  alters_red: Bool = false,
-  alters_green: Bool = false,
-  alters_blue: Bool = false,
-  has_one_table: Bool = true,
+fn Tables.on(self, channel: Channel) -> read Table {
+  match channel {
+    :red => @red
+    :green => @green
+    :blue => @blue
+  }
 }
-  claim if @has_one_table { @tables.red == @tables.green and @tables.red == @tables.blue }
-  claim if @change.is_tone() {
-    are_tables_of(@tables, @change)
-      and @alters_red == is_altered_by(@change, :red)
-      and @alters_green == is_altered_by(@change, :green)
-      and @alters_blue == is_altered_by(@change, :blue)
+
+// Says that a change moves some level of this channel, however it's written.
+pub spec fn is_altered_by(change: Change, channel: Channel) -> Bool {
+  any pixel: Pixel {
+    level_of(change.apply(pixel), channel) != level_of(pixel, channel)
+  }
+}
+
+fn moves_a_level(table: Table) -> Bool {
+  claim result == any level: u8 { table[level] != level }
+
+  for level in 0..256 {
+    if table[level] != level { return true }
   }
 
+  false
+}
+
+// A tone change, with its tables and the channels that it alters worked out once, for comparing it
+// with many others.
+pub type Tabulated {
+  pub readonly change: Change,
+  tables: Tables,
+  altered: [Bool; 3],  // In the order of Channel's cases.
+  has_one_table: Bool,
+}
+  claim @change.is_tone() and are_tables_of(@tables, @change)
+  claim every channel: Channel { @altered[Int(channel)] == is_altered_by(@change, channel) }
+  claim if @has_one_table { @tables.red == @tables.green and @tables.red == @tables.blue }
+
 pub fn Tabulated.new(change: Change) -> Tabulated {
+  require change.is_tone()
   claim result.change == change
 
-  if not change.is_tone() { return Tabulated { change } }
   tables = change.tables()
-  lookup = Change.lookup(tables)
+  proof tables_show_altering(change, tables)
   Tabulated {
     change,
     tables,
-    alters_red: lookup.alters(:red),
-    alters_green: lookup.alters(:green),
-    alters_blue: lookup.alters(:blue),
+    altered: arrays.map(Channel.all, channel => moves_a_level(tables.on(channel))),
     has_one_table: tables.red == tables.green and tables.red == tables.blue,
   }
+}
+
+fn Tabulated.alters(self, channel: Channel) -> Bool {
+  claim result == is_altered_by(@change, channel)
+
+  @altered[Int(channel)]
 }
 
 // The lookup that does one tone change and then another. Each level goes through both tables, so
 // the rounding and clipping between them are kept.
 pub fn composed(first: Tabulated, second: Tabulated) -> Change {
-  require first.change.is_tone(), second.change.is_tone()
   claim result is :lookup(_)
   claim every pixel: Pixel {
     result.apply(pixel) == second.change.apply(first.change.apply(pixel))
@@ -327,41 +351,7 @@ pub spec fn is_idle(change: Change) -> Bool {
 pub fn Tabulated.is_idle(self) -> Bool {
   claim result == is_idle(@change)
 
-  @change.is_tone() and not (@alters_red or @alters_green or @alters_blue)
-}
-
-pub spec fn is_altered_by(change: Change, channel: Channel) -> Bool {
-  any pixel: Pixel {
-    level_of(change.apply(pixel), channel) != level_of(pixel, channel)
-  }
-}
-
-// Whether a tone change moves any level of this channel, however it's written.
-pub fn Change.alters(self, channel: Channel) -> Bool {
-  require @is_tone()
-  claim result == is_altered_by(self, channel)
-
-  for level in 0..256 {
-    invariant every tried: u8 {
-      if tried < level { level_of(@apply(gray(tried)), channel) == tried }
-    }
-
-    pixel = @apply(gray(u8(level)))
-    answer = match channel {
-      :red => pixel.red
-      :green => pixel.green
-      :blue => pixel.blue
-    }
-
-    if answer != level { return true }
-  }
-
-  // A tone change treats each channel by itself, so trying the grays was enough.
-  prove every pixel: Pixel {
-    level_of(@apply(pixel), channel) == level_of(@apply(gray(level_of(pixel, channel))), channel)
-  }
-
-  false
+  not Channel.all.any(channel => @alters(channel))
 }
 
 pub spec fn share_a_channel(a: Change, b: Change) -> Bool {
@@ -369,12 +359,9 @@ pub spec fn share_a_channel(a: Change, b: Change) -> Bool {
 }
 
 pub fn Tabulated.shares_channel_with(self, other: Tabulated) -> Bool {
-  require @change.is_tone(), other.change.is_tone()
   claim result == share_a_channel(@change, other.change)
 
-  (@alters_red and other.alters_red)
-    or (@alters_green and other.alters_green)
-    or (@alters_blue and other.alters_blue)
+  Channel.all.any(channel => @alters(channel) and other.alters(channel))
 }
 
 // Says that two changes give the same color in either order, at full strength.
@@ -393,18 +380,18 @@ fn tables_commute(a: Table, b: Table) -> Bool {
 }
 
 pub fn Tabulated.commutes_with(self, other: Tabulated) -> Bool {
-  require @change.is_tone(), other.change.is_tone()
   claim result == commute(@change, other.change) by {
     tables_show_commuting(@change, @tables, other.change, other.tables)
   }
 
+  // This only saves time. Comparing tables is most of the work in a pile of overlapping spots, and
+  // most tone changes treat the channels alike, so one comparison can answer for all three.
   if @has_one_table and other.has_one_table { return tables_commute(@tables.red, other.tables.red) }
 
-  (not (@alters_red and other.alters_red) or tables_commute(@tables.red, other.tables.red))
-    and (not (@alters_green and other.alters_green)
-      or tables_commute(@tables.green, other.tables.green))
-    and (not (@alters_blue and other.alters_blue)
-      or tables_commute(@tables.blue, other.tables.blue))
+  Channel.all.all(channel => {
+    is_shared = @alters(channel) and other.alters(channel)
+    not is_shared or tables_commute(@tables.on(channel), other.tables.on(channel))
+  })
 }
 
 // A change that should only lighten or darken never turns the order of two levels around, as it

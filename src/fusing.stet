@@ -241,7 +241,7 @@ spec fn is_stuck(slots: [Slot], at: Int, picture: Dimensions) -> Bool {
 spec fn is_settled(slots: [Slot], at: Int, picture: Dimensions) -> Bool {
   0 <= at < slots.size
     and if slots[at].stands() {
-      not is_idle(slots[at].tabulated.change) and is_stuck(slots, at, picture)
+      not is_idle(slots[at].prepared.change()) and is_stuck(slots, at, picture)
     }
 }
 
@@ -378,7 +378,7 @@ spec fn is_after_leaving_out(new: [Slot], slots: [Slot], at: Int) -> Bool {
 }
 
 fn Fusion.leave_out_idle(edit self, at: SlotIndex) {
-  proved require at < @slots.size, @slots[at].stands(), is_idle(@slots[at].tabulated.change)
+  proved require at < @slots.size, @slots[at].stands(), is_idle(@slots[at].prepared.change())
   claim is_after_leaving_out(@slots, old @slots, at) and is_fusion_of(@slots, old @slots, @picture)
   claim count_standing(@slots) < count_standing(old @slots)
 

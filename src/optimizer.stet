@@ -6,7 +6,8 @@ import ./grids { Grid, spent_on }
 import ./geometry { Dimensions, Rect, View, is_in, is_within, shown_at }
 import ./masks { Mask, Shape, has_fade_in, has_feather, is_trimmed, share_a_pixel, strength_at }
 import ./color {
-  Change, Channel, Pixel, Tabulated, commute, composed, is_altered_by, is_idle, share_a_channel,
+  Change, Channel, Mix, Pixel, Tabulated, commute, composed, is_altered_by, is_idle,
+  share_a_channel,
 }
 import ./recipes {
   Correction, Dose, Recipe, Step, changes_at, changes_by, is_numbered, color_after, dose_at,

@@ -221,6 +221,14 @@ test "overlapping repairs keep their pixels, and shorten all the way" (
   expect shorten(short).steps == short.steps
 }
 
+// Whether a tone change moves any level of a channel. This tries every gray, and uses no tables.
+fn alters(change: Change, channel: Channel) -> Bool {
+  List.filled_by(256, level => u8(level)).any(level => {
+    Pixel { red, green, blue } = change.apply(gray(level))
+    [red, green, blue][Int(channel)] != level
+  })
+}
+
 test "there's nothing left to shorten" (choices: List<Choice>) {
   short = shorten(recipe_of(size, choices))
   expect shorten(short).steps == short.steps
@@ -236,7 +244,7 @@ test "there's nothing left to shorten" (choices: List<Choice>) {
         or before.mask != correction.mask
         or (correction.mask.is_soft()
           and Channel.all.any(
-            each => before.change.alters(each) and correction.change.alters(each)
+            each => alters(before.change, each) and alters(correction.change, each)
           ))
     }
   }

@@ -10,8 +10,25 @@ type Hold = first_on_its_mask | behind(obstacle: SlotIndex, revision: Size)
 
 type State = untried | held(Hold) | joined(partner: SlotIndex) | left_out
 
+// A change that's ready to be compared with others. A mix is never fused, so it needs no tables.
+// The pointers are inside the cases, so that looking back past a slot needn't follow one.
+type Prepared = tone(Frozen<Tabulated>) | mix(Frozen<Mix>)
+
+fn Prepared.new(change: Change) -> Prepared {
+  claim result.change() == change
+
+  if change is :mix(mix) { :mix(Frozen.of(mix)) } else { :tone(Frozen.of(Tabulated(change))) }
+}
+
+fn Prepared.change(self) -> Change {
+  match self {
+    :tone(tone) => tone.change
+    :mix(mix) => :mix(mix)
+  }
+}
+
 data Slot {
-  tabulated: Frozen<Tabulated>,
+  prepared: Prepared,
   mask: Mask,
   lines: List<Int>,
   state: State = :untried,
@@ -21,22 +38,17 @@ data Slot {
 // Whether it's still a step of the recipe.
 fn Slot.stands(self) -> Bool { @state is :untried | :held(_) }
 
-fn Slot.is_tone(self) -> Bool { @tabulated.change.is_tone() }
-
-fn Slot.is_idle(self) -> Bool { @tabulated.is_idle() }
+fn Slot.is_idle(self) -> Bool { @prepared is :tone(tone) and tone.is_idle() }
 
 // An idle tone change still joins its partner, whose lookup then names its line. But one with a
 // soft mask is left out without looking for a partner.
 fn Slot.is_left_out_at_once(self) -> Bool { @is_idle() and @mask.is_soft() }
 
-fn Slot.correction(self) -> Correction { Correction { change: @tabulated.change, mask: @mask } }
+fn Slot.correction(self) -> Correction { Correction { change: @prepared.change(), mask: @mask } }
 
 fn Slot.step(self) -> Step { Step { action: :correct(@correction()), lines: @lines } }
 
-// The shape that a spot repair works on. Any other correction has none.
-fn Slot.spot(self) -> Shape? {
-  if @is_tone() and @mask is :inside(shape) { shape } else { none }
-}
+fn Slot.is_spot_repair(self) -> Bool { @prepared is :tone(_) and @mask is :inside(_) }
 
 // The steps of the slots that stand, in order.
 spec fn standing(slots: [Slot]) -> [Step] {
@@ -68,13 +80,13 @@ fn slots_of(steps: [Step]) -> List<Slot> {
   proved require every at in 1..steps.size { steps[at].action is :correct(_) }
   claim steps == geometry_of(steps) + standing(result) and are_untouched(result)
 
-  var slots = List<Slot>(), known = Map<Change, Frozen<Tabulated>>()
+  var slots = List<Slot>(), known = Map<Change, Prepared>()
   for step in steps {
-    invariant every key, value in known { value.change == key }
+    invariant every key, value in known { value.change() == key }
 
     :correct(Correction { change, mask }) = step.action else continue
-    tabulated = known.get_or_insert_by(change, () => Frozen.of(Tabulated(change)))
-    slots.push(Slot { tabulated, mask, lines: step.lines })
+    prepared = known.get_or_insert_by(change, () => Prepared(change))
+    slots.push(Slot { prepared, mask, lines: step.lines })
   }
 
   slots
@@ -97,10 +109,12 @@ fn with_slots(recipe: Recipe, slots: [Slot]) -> Recipe {
 fn can_fuse(first: Slot, second: Slot) -> Bool {
   claim result == are_fusable(first.correction(), second.correction())
 
-  if not (first.is_tone() and second.is_tone() and first.mask == second.mask) { return false }
+  :tone(first_tone) = first.prepared else return false
+  :tone(second_tone) = second.prepared else return false
+  if first.mask != second.mask { return false }
 
   // A soft edge blends after each step, so a channel that both change would be blended twice.
-  not (first.mask.is_soft() and first.tabulated.shares_channel_with(second.tabulated))
+  not (first.mask.is_soft() and first_tone.shares_channel_with(second_tone))
 }
 
 spec fn is_composed(both: Change, first: Correction, second: Correction) -> Bool {
@@ -126,7 +140,9 @@ fn Slot.take_in(edit self, later: Slot) {
   claim is_lookup_for(@step(), (old self).step(), later.step()) and @revision == old @revision + 1
   claim @state == if old @state is :held(:behind(_, _)) { :untried } else { old @state }
 
-  @tabulated = Frozen.of(Tabulated(composed(@tabulated, later.tabulated)))
+  :tone(first) = @prepared else panic("a mix is never fused")
+  :tone(second) = later.prepared else panic("a mix is never fused")
+  @prepared = Prepared(composed(first, second))
   @lines.extend(later.lines)
   @revision += 1
 
@@ -138,14 +154,16 @@ fn Slot.take_in(edit self, later: Slot) {
 fn can_pass(slot: Slot, other: Slot, picture: Dimensions) -> Bool {
   claim if other.mask != slot.mask { result == may_pass(slot.correction(), other.step(), picture) }
 
-  spot = slot.spot() else return false
-  other_spot = other.spot() else return false
+  :tone(tone) = slot.prepared else return false
+  :tone(other_tone) = other.prepared else return false
+  :inside(spot) = slot.mask else return false
+  :inside(other_spot) = other.mask else return false
   area = spot.frame.overlap(other_spot.frame)?.clipped(picture) else return true
-  if not slot.tabulated.shares_channel_with(other.tabulated) { return true }
+  if not tone.shares_channel_with(other_tone) { return true }
 
   // A fade rounds, so two changes may commute at full strength and not there.
   has_fade = spot.fades_in(area) or other_spot.fades_in(area)
-  if not has_fade and slot.tabulated.commutes_with(other.tabulated) { return true }
+  if not has_fade and tone.commutes_with(other_tone) { return true }
 
   // This is the slowest test, so it comes last.
   not spot.meets(other_spot, area)
@@ -248,7 +266,9 @@ fn look_back(slots: [Slot], at: SlotIndex, above: [SlotIndex], picture: Dimensio
       return :partner(above[place])
     }
 
-    if slot.spot() is none or earlier.spot() is none { return held_behind(slots, above[place]) }
+    if not (slot.is_spot_repair() and earlier.is_spot_repair()) {
+      return held_behind(slots, above[place])
+    }
   }
 
   :held(:first_on_its_mask)

@@ -1,5 +1,5 @@
-// When two tone changes can share one blend at part strength, and when they can be made in either
-// order.
+// Lemmas about tone changes: when two can share one blend at part strength, when they commute, and
+// what their tables show of them.
 part of color
 
 // Where only one of two tone changes moves each channel, blending once is the same as twice.
@@ -45,6 +45,17 @@ proof fn blends_alike(
 proof fn channel_stands_alone(change: Change, pixel: Pixel, other: Pixel, channel: Channel) {
   require change.is_tone(), level_of(pixel, channel) == level_of(other, channel)
   claim level_of(change.apply(pixel), channel) == level_of(change.apply(other), channel)
+}
+
+proof fn tables_show_altering(change: Change, tables: Tables) {
+  require are_tables_of(tables, change)
+  claim every channel: Channel {
+    is_altered_by(change, channel) == any level: u8 { tables.on(channel)[level] != level }
+  } by {
+    prove every level: u8 {
+      tables.on(channel)[level] == level_of(change.apply(gray(level)), channel)
+    }
+  }
 }
 
 spec fn commute_on_levels(a: Table, b: Table) -> Bool {

@@ -40,7 +40,7 @@ proof fn holding_is_fusion(new: [Slot], slots: [Slot], picture: Dimensions) {
 }
 
 proof fn leaving_out_is_fusion(new: [Slot], slots: [Slot], at: Int, picture: Dimensions) {
-  require is_after_leaving_out(new, slots, at), is_idle(slots[at].tabulated.change)
+  require is_after_leaving_out(new, slots, at), is_idle(slots[at].prepared.change())
   claim is_fusion_of(new, slots, picture)
 
   standing_after_leaving_out(new, slots, at, picture)

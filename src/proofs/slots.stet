@@ -45,7 +45,7 @@ proof fn same_slots_stand(a: [Slot], b: [Slot], picture: Dimensions) {
 proof fn standing_after_leaving_out(new: [Slot], slots: [Slot], at: Int, picture: Dimensions) {
   require is_after_leaving_out(new, slots, at)
   claim is_no_worse(standing(new), standing(slots), picture)
-  claim if is_idle(slots[at].tabulated.change) { has_same_pixels(new, slots, picture) }
+  claim if is_idle(slots[at].prepared.change()) { has_same_pixels(new, slots, picture) }
 
   (front, step, rest) = (standing(slots[..at]), slots[at].step(), standing(slots[at + 1..]))
   standing_splits(new, at)
@@ -53,7 +53,7 @@ proof fn standing_after_leaving_out(new: [Slot], slots: [Slot], at: Int, picture
   corrections_follow_on(front, rest, picture)
   corrections_follow_on(front + [step], rest, picture)
   leaving_out_keeps_order(front, step, rest)
-  if is_idle(slots[at].tabulated.change) {
+  if is_idle(slots[at].prepared.change()) {
     idle_step_can_go(front, slots[at].correction(), picture)
     rest_is_equivalent(front, front, step, slots[at].correction(), rest, picture)
   }
