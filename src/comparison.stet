@@ -1,5 +1,7 @@
 // Sets a recipe beside its shorter version, and the work that each one did.
+import printf
 import unicode
+import ./geometry { Dimensions }
 import ./grids { Work }
 import ./optimizer
 import ./printer
@@ -81,4 +83,35 @@ pub fn Costs.table(self) -> Text {
     @row("microseconds", cost => cost.time.micros()),
   ]
   unicode.format_table(rows, [:left, :right, :right, :right])
+}
+
+// Lays out what `compare` prints, a piece at a time, so that each can be shown when it's ready.
+pub type AlbumReport {
+  scan_count: Int,
+  compared: Int = 0,
+  total: Costs = Costs {},
+  listed_sizes: Set<Dimensions> = Set(),
+}
+
+pub fn AlbumReport.new(scan_count: Int) -> AlbumReport { AlbumReport { scan_count } }
+
+// What goes above a scan's results, which includes the shorter recipe for the first of its size.
+pub fn AlbumReport.begin_scan(edit self, versions: Versions) -> Text {
+  gap = if @compared == 0 { "" } else { "\n" }
+  is_new_size = @listed_sizes.add(versions.original.scan_size)
+  if is_new_size { "{gap}{versions.listing()}\n" } else { gap }
+}
+
+// Adds a scan to the total, and returns its results.
+pub fn AlbumReport.end_scan(edit self, name: Str, final_size: Dimensions, costs: Costs) -> Text {
+  @compared += 1
+  @total.add(costs)
+  safe_name = printf.replace_control_chars(name)
+  "{safe_name}: both recipes make the same {final_size} pixels\n{costs.table()}"
+}
+
+// There's only a total if several scans were compared.
+pub fn AlbumReport.summary(self) -> Text? {
+  if @compared <= 1 { return none }
+  "\nTotal for {@compared} of {@scan_count} scans\n{@total.table()}"
 }

@@ -1,9 +1,8 @@
 // The command line, the files and the exit codes. The other modules use no ports.
 import cli
 import io
-import printf
 import system
-import ./comparison { Cost, Costs, Versions }
+import ./comparison { AlbumReport, Cost, Costs, Versions }
 import ./geometry { Dimensions, Side }
 import ./grids { Grid, Outcome }
 import ./netpbm
@@ -77,35 +76,34 @@ fn apply_timed(recipe: Recipe, take scan: Grid) -> (Grid, Cost) {
   (grid, Cost { steps: recipe.steps.size, work, time: Clock.monotonic() - start })
 }
 
-// A size's shorter recipe is printed first, unless it's in `printed`. Only the latest size's
-// recipes are kept, since an album may have as many sizes as scans.
-fn compare_scan(
-  source: RecipeFile,
-  file: cli.File,
-  edit printed: Set<Dimensions>,
-  edit latest: Versions?,
-) -> Costs {
-  scan = read_scan(file)
-  if latest?.original.scan_size != scan.size {
-    recipe = source.for_size(scan.size, file.text())
-    latest = none  // This frees the last size's recipes before the next are made.
-    latest = Versions(recipe)
-  }
-
-  versions = latest else panic("this size's recipes were made")
-  gap = if printed.is_empty() { "" } else { "\n" }
-  is_new_size = printed.add(scan.size)
-  write(if is_new_size { "{gap}{versions.listing()}\n" } else { gap })
-
+// Applies both versions to a scan, and checks that they make the same pixels.
+fn apply_both(versions: Versions, take scan: Grid) -> Costs {
   // Both versions get a copy that's made before their clocks start.
   (expected, original) = apply_timed(versions.original, copy scan)
   (actual, shorter) = apply_timed(versions.shorter, scan)
   if actual != expected { panic("the shorter recipe changes no pixel") }
+  Costs { original, shorter }
+}
 
-  costs = Costs { original, shorter }
-  name = printf.replace_control_chars(file.text())
-  write("{name}: both recipes make the same {actual.size} pixels\n{costs.table()}")
-  costs
+// Only the latest size's recipes are kept, since an album may have as many sizes as scans.
+type RecipeCache { source: RecipeFile, latest: Frozen<Versions>? = none }
+
+fn RecipeCache.versions_for(edit self, size: Dimensions, scan_name: Str) -> Frozen<Versions> {
+  if @latest is some(latest) and latest.original.scan_size == size { return latest }
+
+  recipe = @source.for_size(size, scan_name)
+  @latest = none  // This frees the last size's recipes before the next are made.
+  versions = Frozen.of(Versions(recipe))
+  @latest = versions
+  versions
+}
+
+fn compare_scan(file: cli.File, edit cache: RecipeCache, edit album: AlbumReport) {
+  scan = read_scan(file)
+  versions = cache.versions_for(scan.size, file.text())
+  write(album.begin_scan(versions))
+  costs = apply_both(versions, scan)
+  write(album.end_scan(file.text(), versions.shorter.final_size, costs))
 }
 
 // One bad scan doesn't hold up the rest of an album, but it does set the exit code.
@@ -117,25 +115,17 @@ fn compare(recipe_file: cli.File, scans: Scans) -> u8 {
 
   claim never uses optimizer.shorten except [Versions.new]
 
-  source = read_recipe(recipe_file)
-  var printed = Set<Dimensions>(), latest: Versions? = none
-  var total = Costs {}, compared = 0, exit_code: u8 = 0
+  var cache = RecipeCache { source: read_recipe(recipe_file) }
+  var album = AlbumReport(scans.size), exit_code: u8 = 0
   for file in scans {
-    invariant if last Versions.new returned previous { latest == previous }
+    invariant if last Versions.new returned previous { cache.latest == previous }
 
-    costs = compare_scan(source, file, edit printed, edit latest) catch :bad_scan(message) {
+    compare_scan(file, edit cache, edit album) catch :bad_scan(message) {
       exit_code = report(:bad_scan(message))
-      continue
     }
-
-    total.add(costs)
-    compared += 1
   }
 
-  if compared > 1 {
-    write("\nTotal for {compared} of {scans.size} scans\n{total.table()}")
-  }
-
+  if album.summary() is some(summary) { write(summary) }
   exit_code
 }
 
