@@ -28,6 +28,25 @@ fn with_tool(scene: fn()) {
   scenarios.run(main, autostart: false, files: files.map(x => (x.0, x.1.bytes)), scene)
 }
 
+// Each of these three saves the steps as steps.recipe, and runs a command on that.
+fn shortened(steps: Str, width: Int, height: Int) -> CommandResult {
+  write_file("steps.recipe", steps)
+  run_command("shorten steps.recipe {width} {height}")
+}
+
+fn applied(steps: Str, scan: Str) -> CommandResult {
+  write_file("steps.recipe", steps)
+  write_file("scan", scan)
+  run_command("apply steps.recipe scan --plain")
+}
+
+fn compared(steps: Str, scan_names: Str) -> CommandResult {
+  write_file("steps.recipe", steps)
+  run_command("compare steps.recipe {scan_names}")
+}
+
+fn printing(lines: [Str]) -> CommandResult { CommandResult { stdout: lines.join("\n") + "\n" } }
+
 fn refusal(message: Str) -> CommandResult {
   CommandResult { exit_code: 1, stderr: "fuse: {message}\n" }
 }
@@ -93,8 +112,8 @@ test "an album gets a recipe for each size and a total, even with a bad scan in 
 
 test "steps that have no effect are named" with scenarios {
   with_tool(() => {
-    write_file("idle", "invert\ninvert\ngain 2\ngrayscale inside rect 5 5 1 1")
-    expect run_command("shorten idle 3 2").stdout.lines().first_items(2) == [
+    steps = "invert\ninvert\ngain 2\ngrayscale inside rect 5 5 1 1"
+    expect shortened(steps, 3, 2).stdout.lines().first_items(2) == [
       "# Shortened from 4 steps to 1.",
       "# Left out, with no effect on the result: lines 1-2, 4.",
     ]
@@ -103,11 +122,8 @@ test "steps that have no effect are named" with scenarios {
 
 test "flips that cancel, but that placed a mask, aren't said to have no effect" with scenarios {
   with_tool(() => {
-    write_file(
-      "flips",
-      "flip horizontal\ninvert inside rect 0 0 1 1\nflip horizontal\ngain 1 on red",
-    )
-    expect run_command("shorten flips 3 2").stdout.lines() == [
+    steps = "flip horizontal\ninvert inside rect 0 0 1 1\nflip horizontal\ngain 1 on red"
+    expect shortened(steps, 3, 2).stdout.lines() == [
       "# Shortened from 4 steps to 1.",
       "# Left out, with no effect on the result: line 4.",
       "# Left out, as geometry that cancels once any masks are moved: lines 1, 3.",
@@ -116,19 +132,6 @@ test "flips that cancel, but that placed a mask, aren't said to have no effect" 
     ]
   })
 }
-
-fn applied(steps: Str, scan: Str) -> CommandResult {
-  write_file("soft.recipe", steps)
-  write_file("scan", scan)
-  run_command("apply soft.recipe scan --plain")
-}
-
-fn shortened(steps: Str) -> CommandResult {
-  write_file("soft.recipe", steps)
-  run_command("shorten soft.recipe 8 6")
-}
-
-fn printing(lines: [Str]) -> CommandResult { CommandResult { stdout: lines.join("\n") + "\n" } }
 
 test "a correction fades in from a soft rectangle's edges" with scenarios {
   with_tool(() => {
@@ -175,7 +178,7 @@ test "a soft mask moves whole, unless its strength is 0 or 1 on all that's kept"
     crop 1 2 4 5
     """
   with_tool(() => {
-    expect shortened(steps) == printing([
+    expect shortened(steps, 8, 6) == printing([
       "# Shortened from 6 steps to 4.",
       "# Left out, with no effect on the result: line 2.",
       "size 8 6",
@@ -197,7 +200,7 @@ test "a stain's soft red and blue corrections become one lookup" with scenarios 
     invert on blue inside ellipse 1 1 6 4
     """
   with_tool(() => {
-    expect shortened(steps) == printing([
+    expect shortened(steps, 8, 6) == printing([
       "# Shortened from 6 steps to 4.",
       "size 8 6",
       "lookup t1 t2 t1 inside ellipse 1 1 6 4 feather 1        # lines 1-2",
@@ -216,18 +219,13 @@ test "a lone tone change keeps its pixels, its kind and its numbers" with scenar
   with_tool(() => {
     expect applied(steps, "P3 3 1 255 0 64 128 10 200 30 255 1 100\n")
       == printing(["P3\n3 1\n255", "0 81 144  17 208 74  255 3 145"])
-    expect run_command("shorten soft.recipe 3 1") == printing([
+    expect shortened(steps, 3, 1) == printing([
       "# Shortened from 2 steps to 2.",
       "size 3 1",
       "gamma 1.2                                               # line 1",
       "gamma 2 on blue inside rect 1 0 2 1 feather 1           # line 2",
     ])
   })
-}
-
-fn spots_shortened(steps: Str) -> CommandResult {
-  write_file("spots.recipe", steps)
-  run_command("shorten spots.recipe 12 8")
 }
 
 test "each spot's repairs become one lookup, where the first of them stood" with scenarios {
@@ -239,7 +237,7 @@ test "each spot's repairs become one lookup, where the first of them stood" with
     brightness 5 inside rect 0 0 3 3
     """
   with_tool(() => {
-    expect spots_shortened(steps) == printing([
+    expect shortened(steps, 12, 8) == printing([
       "# Shortened from 5 steps to 3.",
       "size 12 8",
       "lookup t1 inside rect 0 0 3 3                           # lines 1, 5",
@@ -262,7 +260,7 @@ test "a spot's repairs fuse across the geometry that moved it" with scenarios {
     brightness 5 inside ellipse 0 6 3 4
     """
   with_tool(() => {
-    expect spots_shortened(steps) == printing([
+    expect shortened(steps, 12, 8) == printing([
       "# Shortened from 6 steps to 3.",
       "size 12 8",
       "crop 1 0 10 7 then turn right                           # lines 3, 5",
@@ -286,7 +284,7 @@ test "a soft repair that can't join the latest on its spot looks no further back
     invert on blue inside rect 7 2 5 5 feather 2
     """
   with_tool(() => {
-    expect spots_shortened(steps) == printing([
+    expect shortened(steps, 12, 8) == printing([
       "# Shortened from 6 steps to 4.",
       "size 12 8",
       "lookup t1 inside ellipse 0 0 5 5 feather 1              # lines 1, 3, 5",
@@ -310,7 +308,7 @@ test "repairs that cancel are left out, and no longer come between others" with 
     gain 2 inside rect 0 5 2 2
     """
   with_tool(() => {
-    expect spots_shortened(steps) == printing([
+    expect shortened(steps, 12, 8) == printing([
       "# Shortened from 7 steps to 2.",
       "# Left out, with no effect on the result: lines 2-5.",
       "size 12 8",
@@ -335,7 +333,7 @@ test "a mix, or a tone change of the whole picture or outside a shape, keeps rep
     gain 0.8 outside rect 0 0 6 6
     """
   with_tool(() => {
-    expect spots_shortened(steps) == printing([
+    expect shortened(steps, 12, 8) == printing([
       "# Shortened from 8 steps to 8.",
       "size 12 8",
       "brightness 1 inside rect 0 0 3 3                        # line 1",
@@ -358,7 +356,7 @@ test "a spot is the same if it's the same on the kept picture" with scenarios {
     brightness -10 inside rect 0 0 3 3
     """
   with_tool(() => {
-    expect spots_shortened(steps) == printing([
+    expect shortened(steps, 12, 8) == printing([
       "# Shortened from 4 steps to 2.",
       "# Left out, with no effect on the result: line 3.",
       "size 12 8",
@@ -377,8 +375,7 @@ test "a scratch's overlapping spots each become one lookup" with scenarios {
   }
 
   with_tool(() => {
-    write_file("scratch.recipe", steps)
-    expect run_command("shorten scratch.recipe 20 8") == printing([
+    expect shortened(steps, 20, 8) == printing([
       "# Shortened from 8 steps to 4.",
       "size 20 8",
       "lookup t1 t1 t2 inside ellipse 0 0 6 6                  # lines 1, 5",
@@ -404,8 +401,7 @@ test "steps that are left out don't keep a soft spot's repairs apart" with scena
     brightness 5 on blue inside rect 0 0 6 6 feather 1
     """
   with_tool(() => {
-    write_file("spots.recipe", steps)
-    expect run_command("shorten spots.recipe 20 8") == printing([
+    expect shortened(steps, 20, 8) == printing([
       "# Shortened from 8 steps to 2.",
       "# Left out, with no effect on the result: lines 1, 3-5.",
       "size 20 8",
@@ -423,7 +419,7 @@ test "steps that are left out don't keep a soft spot's repairs apart" with scena
 test "turns that cancel still move a mask, and a factor loses its exponent" with scenarios {
   steps = "turn right\ngain 1.5e0 inside ellipse 1 2 3 4\nturn left\ncontrast 1\n"
   with_tool(() => {
-    expect shortened(steps) == printing([
+    expect shortened(steps, 8, 6) == printing([
       "# Shortened from 4 steps to 1.",
       "# Left out, with no effect on the result: line 4.",
       "# Left out, as geometry that cancels once any masks are moved: lines 1, 3.",
@@ -442,7 +438,7 @@ test "a repair that an overlap holds back is still joined by the next on its spo
     brightness 5 inside rect 0 0 3 3
     """
   with_tool(() => {
-    expect shortened(steps) == printing([
+    expect shortened(steps, 8, 6) == printing([
       "# Shortened from 5 steps to 4.",
       "size 8 6",
       "brightness 10 inside rect 0 0 3 3                       # line 1",
@@ -484,17 +480,16 @@ test "two printed recipes can't be joined if both have tables" with scenarios {
   first = "size 8 6\nlookup t1\ntable t1 255..0\n"
   second = "size 8 6\nlookup t1\ntable t1 25..255 255*25\n"
   with_tool(() => {
-    expect shortened(first + second)
-      == refusal("soft.recipe:6: expected a name that no other table has, but found 't1'")
+    expect shortened(first + second, 8, 6)
+      == refusal("steps.recipe:6: expected a name that no other table has, but found 't1'")
   })
 }
 
 test "compare refuses a scan that isn't the size that the recipe names" with scenarios {
   with_tool(() => {
-    write_file("sized", "size 8 6\ninvert\n")
     write_file("small.pgm", "P2 2 1 255 10 205\n")
-    expect run_command("compare sized small.pgm")
-      == refusal("small.pgm: sized:1: the recipe is for 8 x 6, but the picture is 2 x 1")
+    expect compared("size 8 6\ninvert\n", "small.pgm")
+      == refusal("small.pgm: steps.recipe:1: the recipe is for 8 x 6, but the picture is 2 x 1")
   })
 }
 
@@ -514,20 +509,20 @@ test "a recipe that isn't UTF-8 is refused, even if that's only in a comment" wi
 
 test "a wrong feather is refused with its line" with scenarios {
   with_tool(() => {
-    expect shortened("invert\nbrightness 10 feather 2\n")
-      == refusal("soft.recipe:2: expected a mask to soften, but found 'feather'")
-    expect shortened("invert\nbrightness 10 inside rect 0 0 4 4 feather -1\n")
-      == refusal("soft.recipe:2: expected a feather from 0 to 1000000, but found '-1'")
+    expect shortened("invert\nbrightness 10 feather 2\n", 8, 6)
+      == refusal("steps.recipe:2: expected a mask to soften, but found 'feather'")
+    expect shortened("invert\nbrightness 10 inside rect 0 0 4 4 feather -1\n", 8, 6)
+      == refusal("steps.recipe:2: expected a feather from 0 to 1000000, but found '-1'")
   })
 }
 
 test "a comment that could hide a step is refused with its line" with scenarios {
   with_tool(() => {
-    expect shortened("invert\n# lighten\u{2028}brightness 20\n") == refusal(
-      "soft.recipe:2: the comment holds a line separator (U+2028), which could hide a step"
+    expect shortened("invert\n# lighten\u{2028}brightness 20\n", 8, 6) == refusal(
+      "steps.recipe:2: the comment holds a line separator (U+2028), which could hide a step"
     )
     expect applied("gain 2\r\n\r\ninvert # a negative\u{c}brightness 20\r\n", "P2 2 1 255 10 205\n")
-      == refusal("soft.recipe:3: the comment holds a form feed (U+000C), which could hide a step")
+      == refusal("steps.recipe:3: the comment holds a form feed (U+000C), which could hide a step")
   })
 }
 
@@ -541,10 +536,10 @@ test "other comments, and a form feed outside one, are passed over" with scenari
 
 test "a wrong recipe or scan is refused with a reason" with scenarios {
   with_tool(() => {
-    write_file("typo", "invert\nturn up")
-    expect run_command("shorten typo 3 2")
-      == refusal("typo:2: expected left, right or half, but found 'up'")
-    expect run_command("compare typo a.pgm a.pgm") == run_command("shorten typo 3 2")
+    typo = "invert\nturn up"
+    expect shortened(typo, 3, 2)
+      == refusal("steps.recipe:2: expected left, right or half, but found 'up'")
+    expect compared(typo, "a.pgm a.pgm") == shortened(typo, 3, 2)
     expect run_command("shorten recipe 2 2") == refusal(
       "a scan of 2 x 2: recipe:5: the crop doesn't fit the picture, which is 2 x 2 at that step"
     )
@@ -556,17 +551,15 @@ test "a wrong recipe or scan is refused with a reason" with scenarios {
 
 test "a recipe that no scan could fit stops an album, and no scan is blamed" with scenarios {
   with_tool(() => {
-    write_file("crops", "crop 0 0 1 1\ncrop 0 0 2 1")
-    expect run_command("compare crops a.pgm tiny.pgm")
-      == refusal("crops:2: the crop doesn't fit the picture, which is 1 x 1 at that step")
+    expect compared("crop 0 0 1 1\ncrop 0 0 2 1", "a.pgm tiny.pgm")
+      == refusal("steps.recipe:2: the crop doesn't fit the picture, which is 1 x 1 at that step")
   })
 }
 
 test "a crop that's too large for the scans doesn't hide a mistake below it" with scenarios {
   with_tool(() => {
-    write_file("typo", "crop 0 0 9 9\nturn up")
-    expect run_command("compare typo a.pgm tiny.pgm")
-      == refusal("typo:2: expected left, right or half, but found 'up'")
+    expect compared("crop 0 0 9 9\nturn up", "a.pgm tiny.pgm")
+      == refusal("steps.recipe:2: expected left, right or half, but found 'up'")
   })
 }
 
