@@ -10,15 +10,6 @@ const recipe = """
   crop 0 1 2 2
   """
 
-const shorter = """
-  # Shortened from 5 steps to 3.
-  size 3 2
-  crop 1 0 2 2 then turn right                            # lines 2, 5
-  lookup t1                                               # lines 1, 3
-  invert inside rect 0 0 1 1                              # line 4
-
-  """
-
 fn with_tool(scene: fn()) {
   files = [
     ("recipe", recipe),
@@ -51,6 +42,8 @@ fn refusal(message: Str) -> CommandResult {
   CommandResult { exit_code: 1, stderr: "fuse: {message}\n" }
 }
 
+// --- The three commands ---
+
 const repaired = "P3\n2 2\n255\n184 184 184  55 55 55\n128 128 128  60 60 60\n"
 
 test "apply prints the repaired scan" with scenarios {
@@ -61,6 +54,33 @@ test "apply prints the repaired scan" with scenarios {
     expect run_command("apply turn raw.ppm") == CommandResult { stdout: "P6\n2 1\n255\ndefabc" }
   })
 }
+
+test "apply follows a recipe's own tables, among other steps" with scenarios {
+  steps = """
+    size 2 1
+    lookup negative same cap
+    levels 10 210 on green
+    mix 0 0 1  0 1 0  0.5 0 0
+    turn left
+    table negative 255..0
+    table same 0..255
+    table cap 0..100
+      100*155
+    """
+  with_tool(() => {
+    expect applied(steps, "P3 2 1 255 0 110 200 54 30 7\n")
+      == printing(["P3\n1 2\n255", "7 26 101", "100 128 128"])
+  })
+}
+
+const shorter = """
+  # Shortened from 5 steps to 3.
+  size 3 2
+  crop 1 0 2 2 then turn right                            # lines 2, 5
+  lookup t1                                               # lines 1, 3
+  invert inside rect 0 0 1 1                              # line 4
+
+  """
 
 test "shorten prints a recipe that can be used in place of the original" with scenarios {
   with_tool(() => {
@@ -110,6 +130,22 @@ test "an album gets a recipe for each size and a total, even with a bad scan in 
   })
 }
 
+// --- What the shorter recipe keeps, and what it says was left out ---
+
+test "a lone tone change keeps its pixels, its kind and its numbers" with scenarios {
+  steps = "gamma 1.2\ngamma 2 on blue inside rect 1 0 2 1 feather 1\n"
+  with_tool(() => {
+    expect applied(steps, "P3 3 1 255 0 64 128 10 200 30 255 1 100\n")
+      == printing(["P3\n3 1\n255", "0 81 144  17 208 74  255 3 145"])
+    expect shortened(steps, 3, 1) == printing([
+      "# Shortened from 2 steps to 2.",
+      "size 3 1",
+      "gamma 1.2                                               # line 1",
+      "gamma 2 on blue inside rect 1 0 2 1 feather 1           # line 2",
+    ])
+  })
+}
+
 test "steps that have no effect are named" with scenarios {
   with_tool(() => {
     steps = "invert\ninvert\ngain 2\ngrayscale inside rect 5 5 1 1"
@@ -132,6 +168,21 @@ test "flips that cancel, but that placed a mask, aren't said to have no effect" 
     ]
   })
 }
+
+test "turns that cancel still move a mask, and a factor loses its exponent" with scenarios {
+  steps = "turn right\ngain 1.5e0 inside ellipse 1 2 3 4\nturn left\ncontrast 1\n"
+  with_tool(() => {
+    expect shortened(steps, 8, 6) == printing([
+      "# Shortened from 4 steps to 1.",
+      "# Left out, with no effect on the result: line 4.",
+      "# Left out, as geometry that cancels once any masks are moved: lines 1, 3.",
+      "size 8 6",
+      "gain 1.5 inside ellipse 2 2 4 3                         # line 2",
+    ])
+  })
+}
+
+// --- Soft masks ---
 
 test "a correction fades in from a soft rectangle's edges" with scenarios {
   with_tool(() => {
@@ -214,19 +265,7 @@ test "a stain's soft red and blue corrections become one lookup" with scenarios 
   })
 }
 
-test "a lone tone change keeps its pixels, its kind and its numbers" with scenarios {
-  steps = "gamma 1.2\ngamma 2 on blue inside rect 1 0 2 1 feather 1\n"
-  with_tool(() => {
-    expect applied(steps, "P3 3 1 255 0 64 128 10 200 30 255 1 100\n")
-      == printing(["P3\n3 1\n255", "0 81 144  17 208 74  255 3 145"])
-    expect shortened(steps, 3, 1) == printing([
-      "# Shortened from 2 steps to 2.",
-      "size 3 1",
-      "gamma 1.2                                               # line 1",
-      "gamma 2 on blue inside rect 1 0 2 1 feather 1           # line 2",
-    ])
-  })
-}
+// --- Spot repairs ---
 
 test "each spot's repairs become one lookup, where the first of them stood" with scenarios {
   steps = """
@@ -274,6 +313,26 @@ test "a spot's repairs fuse across the geometry that moved it" with scenarios {
   })
 }
 
+test "a spot is the same if it's the same on the kept picture" with scenarios {
+  steps = """
+    brightness 10 inside rect -2 -2 5 5
+    gain 2 inside ellipse 6 3 4 4
+    gamma 2 inside rect 20 0 3 3
+    brightness -10 inside rect 0 0 3 3
+    """
+  with_tool(() => {
+    expect shortened(steps, 12, 8) == printing([
+      "# Shortened from 4 steps to 2.",
+      "# Left out, with no effect on the result: line 3.",
+      "size 12 8",
+      "lookup t1 inside rect 0 0 3 3                           # lines 1, 4",
+      "gain 2 inside ellipse 6 3 4 4                           # line 2",
+      "",
+      "table t1 0..245 245*10",
+    ])
+  })
+}
+
 test "a soft repair that can't join the latest on its spot looks no further back" with scenarios {
   steps = """
     invert on red inside ellipse 0 0 5 5 feather 1
@@ -293,29 +352,6 @@ test "a soft repair that can't join the latest on its spot looks no further back
       "invert on blue inside rect 7 2 5 5 feather 2            # line 6",
       "",
       "table t1 255..0",
-    ])
-  })
-}
-
-test "repairs that cancel are left out, and no longer come between others" with scenarios {
-  steps = """
-    brightness 10
-    invert inside rect 0 0 3 3
-    invert inside ellipse 6 3 4 4
-    invert inside rect 0 0 3 3
-    invert inside ellipse 6 3 4 4
-    brightness 5
-    gain 2 inside rect 0 5 2 2
-    """
-  with_tool(() => {
-    expect shortened(steps, 12, 8) == printing([
-      "# Shortened from 7 steps to 2.",
-      "# Left out, with no effect on the result: lines 2-5.",
-      "size 12 8",
-      "lookup t1                                               # lines 1, 6",
-      "gain 2 inside rect 0 5 2 2                              # line 7",
-      "",
-      "table t1 15..255 255*15",
     ])
   })
 }
@@ -348,43 +384,25 @@ test "a mix, or a tone change of the whole picture or outside a shape, keeps rep
   })
 }
 
-test "a spot is the same if it's the same on the kept picture" with scenarios {
+test "repairs that cancel are left out, and no longer come between others" with scenarios {
   steps = """
-    brightness 10 inside rect -2 -2 5 5
-    gain 2 inside ellipse 6 3 4 4
-    gamma 2 inside rect 20 0 3 3
-    brightness -10 inside rect 0 0 3 3
+    brightness 10
+    invert inside rect 0 0 3 3
+    invert inside ellipse 6 3 4 4
+    invert inside rect 0 0 3 3
+    invert inside ellipse 6 3 4 4
+    brightness 5
+    gain 2 inside rect 0 5 2 2
     """
   with_tool(() => {
     expect shortened(steps, 12, 8) == printing([
-      "# Shortened from 4 steps to 2.",
-      "# Left out, with no effect on the result: line 3.",
+      "# Shortened from 7 steps to 2.",
+      "# Left out, with no effect on the result: lines 2-5.",
       "size 12 8",
-      "lookup t1 inside rect 0 0 3 3                           # lines 1, 4",
-      "gain 2 inside ellipse 6 3 4 4                           # line 2",
+      "lookup t1                                               # lines 1, 6",
+      "gain 2 inside rect 0 5 2 2                              # line 7",
       "",
-      "table t1 0..245 245*10",
-    ])
-  })
-}
-
-test "a scratch's overlapping spots each become one lookup" with scenarios {
-  var steps = ""
-  for tone in ["brightness 20", "curve 0:0 240:240 on blue"] {
-    for left in [0, 2, 4, 6] { steps.add("{tone} inside ellipse {left} 0 6 6\n") }
-  }
-
-  with_tool(() => {
-    expect shortened(steps, 20, 8) == printing([
-      "# Shortened from 8 steps to 4.",
-      "size 20 8",
-      "lookup t1 t1 t2 inside ellipse 0 0 6 6                  # lines 1, 5",
-      "lookup t1 t1 t2 inside ellipse 2 0 6 6                  # lines 2, 6",
-      "lookup t1 t1 t2 inside ellipse 4 0 6 6                  # lines 3, 7",
-      "lookup t1 t1 t2 inside ellipse 6 0 6 6                  # lines 4, 8",
-      "",
-      "table t1 20..255 255*20",
-      "table t2 20..240 240*35",
+      "table t1 15..255 255*15",
     ])
   })
 }
@@ -416,15 +434,23 @@ test "steps that are left out don't keep a soft spot's repairs apart" with scena
   })
 }
 
-test "turns that cancel still move a mask, and a factor loses its exponent" with scenarios {
-  steps = "turn right\ngain 1.5e0 inside ellipse 1 2 3 4\nturn left\ncontrast 1\n"
+test "a scratch's overlapping spots each become one lookup" with scenarios {
+  var steps = ""
+  for tone in ["brightness 20", "curve 0:0 240:240 on blue"] {
+    for left in [0, 2, 4, 6] { steps.add("{tone} inside ellipse {left} 0 6 6\n") }
+  }
+
   with_tool(() => {
-    expect shortened(steps, 8, 6) == printing([
-      "# Shortened from 4 steps to 1.",
-      "# Left out, with no effect on the result: line 4.",
-      "# Left out, as geometry that cancels once any masks are moved: lines 1, 3.",
-      "size 8 6",
-      "gain 1.5 inside ellipse 2 2 4 3                         # line 2",
+    expect shortened(steps, 20, 8) == printing([
+      "# Shortened from 8 steps to 4.",
+      "size 20 8",
+      "lookup t1 t1 t2 inside ellipse 0 0 6 6                  # lines 1, 5",
+      "lookup t1 t1 t2 inside ellipse 2 0 6 6                  # lines 2, 6",
+      "lookup t1 t1 t2 inside ellipse 4 0 6 6                  # lines 3, 7",
+      "lookup t1 t1 t2 inside ellipse 6 0 6 6                  # lines 4, 8",
+      "",
+      "table t1 20..255 255*20",
+      "table t2 20..240 240*35",
     ])
   })
 }
@@ -451,59 +477,20 @@ test "a repair that an overlap holds back is still joined by the next on its spo
   })
 }
 
-test "apply follows a recipe's own tables, among other steps" with scenarios {
-  steps = """
-    size 2 1
-    lookup negative same cap
-    levels 10 210 on green
-    mix 0 0 1  0 1 0  0.5 0 0
-    turn left
-    table negative 255..0
-    table same 0..255
-    table cap 0..100
-      100*155
-    """
-  with_tool(() => {
-    expect applied(steps, "P3 2 1 255 0 110 200 54 30 7\n")
-      == printing(["P3\n1 2\n255", "7 26 101", "100 128 128"])
-  })
-}
+// --- Which recipes and scans are refused ---
 
-test "an empty recipe is valid, and so is a plain scan that's cut in its last level"
-    with scenarios {
+test "a wrong recipe or scan is refused with a reason" with scenarios {
   with_tool(() => {
-    expect applied("", "P2 2 1 255 10 20") == printing(["P3\n2 1\n255", "10 10 10  20 20 20"])
-  })
-}
-
-test "two printed recipes can't be joined if both have tables" with scenarios {
-  first = "size 8 6\nlookup t1\ntable t1 255..0\n"
-  second = "size 8 6\nlookup t1\ntable t1 25..255 255*25\n"
-  with_tool(() => {
-    expect shortened(first + second, 8, 6)
-      == refusal("steps.recipe:6: expected a name that no other table has, but found 't1'")
-  })
-}
-
-test "compare refuses a scan that isn't the size that the recipe names" with scenarios {
-  with_tool(() => {
-    write_file("small.pgm", "P2 2 1 255 10 205\n")
-    expect compared("size 8 6\ninvert\n", "small.pgm")
-      == refusal("small.pgm: steps.recipe:1: the recipe is for 8 x 6, but the picture is 2 x 1")
-  })
-}
-
-test "a scan with 16 bits to a level is refused" with scenarios {
-  with_tool(() => {
-    expect applied("invert\n", "P2 2 1 65535 10 40000\n")
-      == refusal("scan: its highest level must be 255")
-  })
-}
-
-test "a recipe that isn't UTF-8 is refused, even if that's only in a comment" with scenarios {
-  with_tool(() => {
-    write_file("latin1", concat(["invert # caf", [0xe9]]))
-    expect run_command("shorten latin1 8 6") == refusal("latin1: it isn't UTF-8 text")
+    typo = "invert\nturn up"
+    expect shortened(typo, 3, 2)
+      == refusal("steps.recipe:2: expected left, right or half, but found 'up'")
+    expect compared(typo, "a.pgm a.pgm") == shortened(typo, 3, 2)
+    expect run_command("shorten recipe 2 2") == refusal(
+      "a scan of 2 x 2: recipe:5: the crop doesn't fit the picture, which is 2 x 2 at that step"
+    )
+    expect run_command("shorten missing 3 2") == refusal("missing: no such file or folder")
+    expect run_command("apply recipe missing") == refusal("missing: no such file or folder")
+    expect run_command("apply recipe recipe") == refusal("recipe: it isn't a PPM or PGM picture")
   })
 }
 
@@ -534,18 +521,41 @@ test "other comments, and a form feed outside one, are passed over" with scenari
   })
 }
 
-test "a wrong recipe or scan is refused with a reason" with scenarios {
+test "a recipe that isn't UTF-8 is refused, even if that's only in a comment" with scenarios {
   with_tool(() => {
-    typo = "invert\nturn up"
-    expect shortened(typo, 3, 2)
-      == refusal("steps.recipe:2: expected left, right or half, but found 'up'")
-    expect compared(typo, "a.pgm a.pgm") == shortened(typo, 3, 2)
-    expect run_command("shorten recipe 2 2") == refusal(
-      "a scan of 2 x 2: recipe:5: the crop doesn't fit the picture, which is 2 x 2 at that step"
-    )
-    expect run_command("shorten missing 3 2") == refusal("missing: no such file or folder")
-    expect run_command("apply recipe missing") == refusal("missing: no such file or folder")
-    expect run_command("apply recipe recipe") == refusal("recipe: it isn't a PPM or PGM picture")
+    write_file("latin1", concat(["invert # caf", [0xe9]]))
+    expect run_command("shorten latin1 8 6") == refusal("latin1: it isn't UTF-8 text")
+  })
+}
+
+test "two printed recipes can't be joined if both have tables" with scenarios {
+  first = "size 8 6\nlookup t1\ntable t1 255..0\n"
+  second = "size 8 6\nlookup t1\ntable t1 25..255 255*25\n"
+  with_tool(() => {
+    expect shortened(first + second, 8, 6)
+      == refusal("steps.recipe:6: expected a name that no other table has, but found 't1'")
+  })
+}
+
+test "an empty recipe is valid, and so is a plain scan that's cut in its last level"
+    with scenarios {
+  with_tool(() => {
+    expect applied("", "P2 2 1 255 10 20") == printing(["P3\n2 1\n255", "10 10 10  20 20 20"])
+  })
+}
+
+test "a scan with 16 bits to a level is refused" with scenarios {
+  with_tool(() => {
+    expect applied("invert\n", "P2 2 1 65535 10 40000\n")
+      == refusal("scan: its highest level must be 255")
+  })
+}
+
+test "compare refuses a scan that isn't the size that the recipe names" with scenarios {
+  with_tool(() => {
+    write_file("small.pgm", "P2 2 1 255 10 205\n")
+    expect compared("size 8 6\ninvert\n", "small.pgm")
+      == refusal("small.pgm: steps.recipe:1: the recipe is for 8 x 6, but the picture is 2 x 1")
   })
 }
 
@@ -562,6 +572,8 @@ test "a crop that's too large for the scans doesn't hide a mistake below it" wit
       == refusal("steps.recipe:2: expected left, right or half, but found 'up'")
   })
 }
+
+// --- The command line and the output ---
 
 test "a wrong command line exits with 2" with scenarios {
   with_tool(() => {
@@ -588,6 +600,8 @@ test "a reader that goes away ends the tool with 141" with scenarios {
     expect process.wait_for_exit(1m) == 141
   })
 }
+
+// --- An album's memory ---
 
 // Any one scan in the tests below needs only a part of this.
 fn main_in_little_memory() -> u8 {
