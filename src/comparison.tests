@@ -3,7 +3,7 @@ import ./color { Channel, Tone }
 import ./geometry { Dimensions }
 import ./grids { Grid }
 import ./recipes { Step }
-import ./samples { Choice, MaskChoice, Small, recipe_of, scan_of }
+import ./samples { Choice, Small, inside, recipe_of, scan_of }
 
 type Choices = List<Choice> where it.size <= 40
 
@@ -65,12 +65,12 @@ fn repairs_among_inverts(edit rng: random.Rng) -> List<Choice> {
   var choices = List<Choice>()
   for _ in 0..3 + rng.below(4) {
     tone = Tone.brightness(rng.below(9))
-    choices.push(:tone(tone, Channel.all[rng.below(3)], :soft(true, :rect, 0, 0, 4, 4, 1)))
+    choices.push(:tone(tone, Channel.all[rng.below(3)], inside(:rect, 0, 0, 5, 5, feather: 1)))
   }
 
   for _ in 0..1 + rng.below(3) {
     only: Channel? = if rng.below(2) == 0 { none } else { Channel.all[rng.below(3)] }
-    invert = Choice.tone(:invert, only, MaskChoice.shaped(true, :rect, 3, 0, 4, 4))
+    invert = Choice.tone(:invert, only, inside(:rect, 3, 0, 4, 4))
     at = rng.below(choices.size)
     choices.insert(at, invert)
     choices.insert(min(at + 1 + rng.below(4), choices.size), invert)

@@ -17,13 +17,27 @@ pub type MaskChoice =
     Outline,
     left: Near,
     top: Near,
-    width: Small,
-    height: Small,
+    width_less_feather: Small,
+    height_less_feather: Small,
     feather: Small,
   )
 
+// The choice for an `inside` mask, given the numbers that a recipe would have.
+pub fn inside(
+  outline: Outline,
+  left: Near,
+  top: Near,
+  width: Int,
+  height: Int,
+  feather: Int = 0,
+) -> MaskChoice {
+  if feather == 0 { return :shaped(true, outline, left, top, width, height) }
+  :soft(true, outline, left, top, width - feather, height - feather, feather)
+}
+
 pub type Choice =
-  | crop(left: Small, top: Small, width: Small, height: Small)
+  // Each number is 1 more than the pixels that are cut off that edge, and wraps around to fit.
+  | crop(left: Small, top: Small, right: Small, bottom: Small)
   | lay(Orientation)
   | tone(Tone, Channel?, MaskChoice)
   | gentle_tone(Small, Channel?, MaskChoice)
