@@ -175,6 +175,6 @@ its command line, and write none.
 - The printed notes and tables, with their sums, percentages and album totals.
 - That an album doesn't hold on to the pixels or the recipes of the scans that it has finished.
 
-test/model.py runs the built program on some 1,300 recipes, with values at the limits. It compares the
+test/matches_reference.py runs the built program on some 1,300 recipes, with values at the limits. It compares the
 pixels, the work, the notes and which lines fuse with test/reference.py, which reads both recipes for
 itself.

@@ -1,7 +1,7 @@
-"""Reads, applies and fuses a recipe slowly, from README.md's words alone. It's for model.py.
+"""The slow model. It reads, applies and fuses a recipe from README.md's words alone.
 
 It shares nothing with the program, so it sees a slip that the printer and the parser both make.
-It only has to read recipes that are right.
+It only has to read recipes that are right. matches_reference.py compares the program with it.
 """
 import bisect
 import functools
