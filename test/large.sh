@@ -1,5 +1,6 @@
 #!/bin/sh
 # Runs the sample, a 24-megapixel scan and some very long recipes through the built program, $PROGRAM.
+# The time limits are all in speed.py.
 set -eu
 
 examples=$(dirname "$0")/../examples
@@ -31,11 +32,6 @@ grep -q 'both recipes make the same 3400 x 5000 pixels' out
 "$PROGRAM" apply recipe scan.ppm > repaired.ppm
 [ "$(wc -c < repaired.ppm)" -eq $((17 + 3400 * 5000 * 3)) ]
 
-# This takes about 2 seconds. Trying each of the 1,001 ellipses would take far longer.
-echo 'gain 0.7 outside ellipse 0 0 6000 4000 feather 1000' > vignette
-timeout 20 "$PROGRAM" apply vignette scan.ppm > repaired.ppm
-[ "$(wc -c < repaired.ppm)" -eq $((17 + 6000 * 4000 * 3)) ]
-
 for _ in $(seq 12500); do printf 'gain 1.01\nturn left\nbrightness -1\nflip vertical\n'; done > long
 "$PROGRAM" shorten long 6000 4000 > out
 grep -q 'Shortened from 50,000 steps to 1\.' out
@@ -51,13 +47,5 @@ repairs() {
 }
 
 { repairs 2000 'gamma 1.2'; repairs 2000 'gain 1.1 on red'; } > dusty
-timeout 2 "$PROGRAM" shorten dusty 6000 4000 > out
-grep -q 'Shortened from 4,000 steps to 2,000\.' out
-grep -q '# lines 2000, 4000$' out
 "$PROGRAM" compare dusty scan.ppm > out
 grep -q 'both recipes make the same 6000 x 4000 pixels' out
-
-# This takes a fraction of a second, as long as a spot's first repair doesn't search for another.
-repairs 50000 'gain 1.1' > one_pass
-timeout 2 "$PROGRAM" shorten one_pass 6000 4000 > out
-grep -q 'Shortened from 50,000 steps to 50,000\.' out

@@ -1,5 +1,8 @@
 #!/usr/bin/env python3
-"""Times the built program, $PROGRAM. It counts processor time, which a busy machine changes less."""
+"""Holds the built program, $PROGRAM, to all its time limits.
+
+Most count processor time, which a busy machine changes less. A `timeout` is by the clock.
+"""
 import os
 import random
 import resource
@@ -8,13 +11,13 @@ import subprocess
 rng = random.Random(1)
 
 
-def timed(command, lines, *arguments):
+def timed(command, lines, *arguments, timeout=30):
     """Runs a command on a recipe, and returns the seconds that it took and what it printed."""
     with open("recipe", "w") as file:
         file.write("\n".join(lines))
     start = resource.getrusage(resource.RUSAGE_CHILDREN).ru_utime
     words = [os.environ["PROGRAM"], command, "recipe", *map(str, arguments)]
-    output = subprocess.check_output(words, timeout=30)
+    output = subprocess.check_output(words, timeout=timeout)
     return resource.getrusage(resource.RUSAGE_CHILDREN).ru_utime - start, output
 
 
@@ -32,10 +35,17 @@ def check_as_quick_as_lookup(tone, mask, scan):
     assert lone < 1.5 * lookup + 0.03, f"{tone[:40]} {mask}: {lone:.2f} s against {lookup:.2f} s"
 
 
-def check_lone_tones():
+def check_large_scan():
     save_scan("large", 6000, 4000)
     check_as_quick_as_lookup("gamma 1.2", "", "large")
 
+    # This takes about 2 seconds. Trying each of the 1,001 ellipses would take far longer.
+    vignette = "gain 0.7 outside ellipse 0 0 6000 4000 feather 1000"
+    _, repaired = timed("apply", [vignette], "large", timeout=20)
+    assert len(repaired) == 17 + 6000 * 4000 * 3
+
+
+def check_lone_tones():
     save_scan("scan", 2000, 1500)
     tones = ["brightness 9", "gain 1.1", "contrast 1.1", "gamma 0.8", "levels 9 240", "invert"]
     tones.append("curve " + " ".join(f"{v}:{v * 97 % 256}" for v in range(256)))
@@ -54,6 +64,23 @@ def check_album():
     pair, _ = timed("compare", gammas, "one", "two")
     album, _ = timed("compare", gammas, *["one"] * 8, *["two"] * 8)
     assert album < 3 * pair, f"16 scans of two sizes: {album:.2f} s against {pair:.2f} s for 2"
+
+
+def dust_repairs(count, change):
+    """A repair for each of some spots. They're on a grid, where only their frames overlap."""
+    places = (divmod(n, 200) for n in range(count))
+    return [f"{change} inside ellipse {x * 26 + y % 2 * 13} {y * 15} 18 18" for y, x in places]
+
+
+def check_separate_spots():
+    two_passes = dust_repairs(2000, "gamma 1.2") + dust_repairs(2000, "gain 1.1 on red")
+    _, listing = timed("shorten", two_passes, 6000, 4000, timeout=2)
+    assert b"Shortened from 4,000 steps to 2,000." in listing
+    assert b"# lines 2000, 4000\n" in listing
+
+    # This takes a fraction of a second, as long as a spot's first repair doesn't look for another.
+    _, listing = timed("shorten", dust_repairs(50_000, "gain 1.1"), 6000, 4000, timeout=2)
+    assert b"Shortened from 50,000 steps to 50,000." in listing
 
 
 def check_passes(spots, *passes):
@@ -104,7 +131,9 @@ def check_any_overlaps():
         check_passes(spots, *[drawn("gamma 1.2", "gain 0", "gain 1", "levels 0 200 on red")] * 2)
 
 
+check_large_scan()
 check_lone_tones()
 check_album()
+check_separate_spots()
 check_overlaps()
 check_any_overlaps()
