@@ -179,9 +179,6 @@ fn join_until_settled(slots: List<Slot>, picture: Dimensions) -> List<Slot> {
   var fusion = Fusion(slots, picture)
   proof holding_is_fusion(fusion.slots, slots, picture)
   loop {
-    invariant fusion.picture == picture
-      and fusion.slots.size == slots.size
-      and is_fusion_of(fusion.slots, slots, picture)
     decreases count_standing(fusion.slots)
 
     spec before = fusion.slots
@@ -217,13 +214,7 @@ fn Fusion.new(take slots: List<Slot>, picture: Dimensions) -> Fusion {
   // A spot's first repair has nothing to find, and would look through all the other spots for it.
   var masks_seen = Set<Mask>()
   for at in 0..slots.size {
-    invariant differ_only_in_holds(slots, old slots)
     invariant every done in 0..at { masks_seen.has(slots[done].mask) }
-    invariant every other in 0..slots.size {
-      if slots[other].state is :held(hold) {
-        hold is :first_on_its_mask and is_alone_from(slots, 0, other)
-      }
-    }
 
     is_first = masks_seen.add(slots[at].mask)
     if is_first and slots[at].stands() { slots[at].state = :held(:first_on_its_mask) }
@@ -255,12 +246,10 @@ fn Fusion.sweep(edit self) -> Bool {
   }
 
   spec start = @slots
-  proof fusion_starts(start, @picture)
   var above = List<SlotIndex>(), got_shorter = false
   for at in 0..@slots.size {
-    invariant @picture == old @picture
-      and @slots.size == start.size
-      and is_fusion_of(@slots, start, @picture)
+    // Whatever has been joined or left out so far, the slots do what they did at the start.
+    invariant is_fusion_of(@slots, start, @picture)
 
     // Each correction is shown just those that still stand above it.
     invariant lists_standing(above, @slots, at)
@@ -317,9 +306,7 @@ fn Fusion.visit(edit self, at: SlotIndex, edit above: List<SlotIndex>) -> Bool {
 
   proof holding_is_fusion(@slots, before, @picture)
   if @slots[at].is_idle() {
-    spec held = @slots
     @leave_out_idle(at)
-    proof fusion_goes_on(@slots, held, before, @picture)
     return true
   }
 

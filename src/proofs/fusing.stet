@@ -11,10 +11,6 @@ proof fn same_pixels_both_ways(a: [Slot], b: [Slot], picture: Dimensions) {
   claim has_same_pixels(b, a, picture)
 }
 
-proof fn fusion_starts(slots: [Slot], picture: Dimensions) {
-  claim is_fusion_of(slots, slots, picture)
-}
-
 proof fn fusion_goes_on(a: [Slot], b: [Slot], c: [Slot], picture: Dimensions) {
   require is_fusion_of(a, b, picture), is_fusion_of(b, c, picture)
   claim is_fusion_of(a, c, picture)
@@ -115,5 +111,7 @@ proof fn starting_again_is_exact(
 
   // And the unmarked slots could have made the same joins by themselves.
   same_pixels_both_ways(withdrawn(attempt, marked), withdrawn(slots, marked), picture)
+
+  // So they make the same pixels as all the slots did.
   same_pixels_twice(withdrawn(slots, marked), withdrawn(attempt, marked), slots, picture)
 }
