@@ -297,7 +297,8 @@ fn Fusion.visit(edit self, at: SlotIndex, edit above: List<SlotIndex>) -> Bool {
     if @slots[partner].is_idle() {
       spec joined = @slots
       @leave_out_idle(partner)
-      _ = above.remove(above.partition_point(other => other < partner))
+      partner_place = above.partition_point(other => other < partner)
+      _ = above.remove(partner_place)
       proof fusion_goes_on(@slots, joined, before, @picture)
     }
 

@@ -4,11 +4,8 @@ part proofs/cropping, proofs/fusing, proofs/slots, proofs/steps, proofs/lines
 
 import ./grids { Grid, spent_on }
 import ./geometry { Dimensions, Rect, View, is_in, is_within, shown_at }
-import ./masks { Mask, Shape, has_fade_in, has_feather, is_trimmed, share_a_pixel, strength_at }
-import ./color {
-  Change, Channel, Mix, Pixel, Tabulated, commute, composed, is_altered_by, is_idle,
-  share_a_channel,
-}
+import ./masks { Mask, has_fade_in, has_feather, is_trimmed, share_a_pixel, strength_at }
+import ./color { Change, Mix, Pixel, Tabulated, commute, composed, is_idle, share_a_channel }
 import ./recipes {
   Correction, Dose, Recipe, Step, changes_at, changes_by, is_numbered, color_after, dose_at,
   geometry_lines, mixes_fed, origin, size_after, times_named,

@@ -1,4 +1,4 @@
-import ./color { gray }
+import ./color { Channel, gray }
 import ./geometry { Rect }
 import ./masks { Mask, Shape }
 import ./parser

@@ -218,7 +218,7 @@ spec fn is_justified(hold: Hold, slots: [Slot], at: Int, picture: Dimensions) ->
 }
 
 // Says that `above` has just the slots above `at` that stand, in order.
-spec fn lists_standing(above: [Size], slots: [Slot], at: Int) -> Bool {
+spec fn lists_standing(above: [SlotIndex], slots: [Slot], at: Int) -> Bool {
   at <= slots.size
     and (every other in above { other < at and slots[other].stands() })
     and (every later in 0..above.size, place in 0..later { above[place] < above[later] })
