@@ -93,6 +93,22 @@ test "shorten prints a recipe that can be used in place of the original" with sc
   })
 }
 
+const stain_recipe: [u8] = embed "../examples/stain.recipe"
+
+test "README.md's first example prints what it shows" with scenarios {
+  with_tool(() => {
+    expect shortened(stain_recipe.utf8_lossy(), 120, 90) == printing([
+      "# Shortened from 5 steps to 3.",
+      "size 120 90",
+      "crop 4 4 112 82 then turn right                         # lines 2, 5",
+      "lookup t1                                               # lines 1, 3",
+      "gain 1.2 inside ellipse 54 10 22 16                     # line 4",
+      "",
+      "table t1 15..250 250*20",
+    ])
+  })
+}
+
 const one_scan = """
   a.pgm: both recipes make the same 2 x 2 pixels
                   original  shorter  saved
