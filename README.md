@@ -180,6 +180,7 @@ You don't need these to use the program. They say exactly what a soft edge does,
 didn't fuse, and how work is counted.
 
 ### Soft edges
+A mask with `feather N` gives each pixel a strength from 0 to 1.
 - **Strength.** Take the shape, and the same outline with its frame drawn in by 1, 2, ... N pixels on
   all four sides. If D of those hold a pixel, its strength is D / (N + 1) for `inside`, and 1 minus
   that for `outside`. A frame with no width or height left holds nothing, so a small shape may never
