@@ -30,7 +30,7 @@ fn Prepared.change(self) -> Change {
 data Slot {
   prepared: Prepared,
   mask: Mask,
-  lines: List<Int>,
+  lines: Box<List<Int>>,  // The box keeps slots small, so looking back through thousands is quick.
   state: State = :untried,
   revision: Size = 0,  // How many others have joined it.
 }
@@ -86,7 +86,7 @@ fn slots_of(steps: [Step]) -> List<Slot> {
 
     :correct(Correction { change, mask }) = step.action else continue
     prepared = known.get_or_insert_by(change, () => Prepared(change))
-    slots.push(Slot { prepared, mask, lines: step.lines })
+    slots.push(Slot { prepared, mask, lines: Box.of(step.lines) })
   }
 
   slots
