@@ -2,8 +2,6 @@
 // halves going up, and clips it to 0 to 255.
 part proofs/color
 
-import arrays
-
 pub data Pixel { red: u8, green: u8, blue: u8 }
 
 pub type Channel = red | green | blue
@@ -317,7 +315,7 @@ pub fn Tabulated.new(change: Change) -> Tabulated {
   Tabulated {
     change,
     tables,
-    altered: arrays.map(Channel.all, channel => moves_a_level(tables.on(channel))),
+    altered: [moves_a_level(tables.red), moves_a_level(tables.green), moves_a_level(tables.blue)],
     has_one_table: tables.red == tables.green and tables.red == tables.blue,
   }
 }
